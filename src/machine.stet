@@ -1,0 +1,139 @@
+// How envelopes fall through a design. An envelope is only a number here, which counts from 1 in
+// the order that they leave the hopper. This module knows nothing of addresses or sacks.
+//
+// Nothing ever moves up, so a row's work depends only on what falls into it, and in what order.
+// The whole stream is therefore taken through one row at a time. Beside the wall there are no
+// parts, so an envelope that slides off an edge just keeps falling.
+import ./parts { Cell, Design, Side }
+
+pub data Position { envelope: Int, cell: Cell }
+
+pub type Event =
+  | fell
+  | slid(Side)
+  | flapped(Side)
+  | caught
+  | knocked_loose(held: Int)
+  | freed_by(knocker: Int)
+
+pub data Passage { envelope: Int, cell: Cell, event: Event }
+
+// A stream of envelopes, some way down the wall.
+pub data Fall {
+  falling: List<Position>,  // in the order that they reach the next row
+  held: List<Position> = [],
+  flipped: List<Cell> = [],      // the flaps that now point the other way
+  passages: List<Passage> = [],  // by row, and then by time
+}
+
+// In how many places an envelope is.
+pub spec fn Fall.copies(self, envelope: Int) -> Int {
+  @falling.count(each => each.envelope == envelope) + @held.count(each => each.envelope == envelope)
+}
+
+pub fn from_hopper(column: Int, count: Size) -> Fall {
+  claim result.falling.size == count and result.held.is_empty()
+  claim every envelope: Int { result.copies(envelope) == Int(1 <= envelope <= count) }
+
+  var falling = List<Position>()
+  for dropped in 0..count {
+    invariant falling.size == dropped
+    invariant every envelope: Int {
+      falling.count(each => each.envelope == envelope) == Int(1 <= envelope <= dropped)
+    }
+
+    falling.push(Position { envelope: dropped + 1, cell: Cell { row: 0, column } })
+  }
+
+  Fall { falling }
+}
+
+fn Position.below(self, step: Int) -> Position {
+  Position { envelope: @envelope, cell: Cell { row: @cell.row + 1, column: @cell.column + step } }
+}
+
+fn Fall.record(edit self, position: Position, event: Event) {
+  @passages.push(Passage { envelope: position.envelope, cell: position.cell, event })
+}
+
+// Flips a flap, and returns the side that it pointed to.
+fn Fall.flip(edit self, cell: Cell, first: Side) -> Side {
+  at = @flipped.find(cell) else {
+    @flipped.push(cell)
+    return first
+  }
+
+  _ = @flipped.swap_remove(at)
+  first.opposite()
+}
+
+fn Fall.enter_pocket(edit self, arrival: Position) {
+  at = @held.find_where(each => each.cell == arrival.cell) else {
+    @held.push(arrival)
+    @record(arrival, :caught)
+    return
+  }
+
+  loose = @held.remove(at)
+  @falling.push(arrival.below(0))
+  @falling.push(loose.below(0))
+  @record(arrival, :knocked_loose(loose.envelope))
+  @record(loose, :freed_by(arrival.envelope))
+}
+
+fn Fall.enter_cell(edit self, design: Design, arrival: Position) {
+  claim @falling.size + @held.size == old @falling.size + old @held.size + 1
+  claim every envelope: Int {
+    @copies(envelope) == (old self).copies(envelope) + Int(envelope == arrival.envelope)
+  }
+
+  match design.get(arrival.cell) {
+    none => {
+      @falling.push(arrival.below(0))
+      @record(arrival, :fell)
+    }
+    some(:slide(side)) => {
+      @falling.push(arrival.below(side.step))
+      @record(arrival, :slid(side))
+    }
+    some(:flap(first)) => {
+      side = @flip(arrival.cell, first)
+      @falling.push(arrival.below(side.step))
+      @record(arrival, :flapped(side))
+    }
+    some(:pocket) => @enter_pocket(arrival)
+  }
+}
+
+pub fn Fall.cross_row(edit self, design: Design) {
+  claim @falling.size + @held.size == old @falling.size + old @held.size
+  claim every envelope: Int { @copies(envelope) == (old self).copies(envelope) }
+
+  arrivals = replace(edit @falling, [])
+  for at, arrival in arrivals {
+    invariant @falling.size + @held.size == at + old @held.size
+    invariant every envelope: Int {
+      @copies(envelope) + arrivals[at..].count(each => each.envelope == envelope)
+        == (old self).copies(envelope)
+    }
+
+    @enter_cell(design, arrival)
+  }
+}
+
+// Drops `count` envelopes from a hopper above a column, through `rows` rows.
+pub fn drop(design: Design, hopper: Int, rows: Size, count: Size) -> Fall {
+  // No envelope is lost, doubled or invented.
+  claim result.falling.size + result.held.size == count
+  claim every envelope: Int { result.copies(envelope) == Int(1 <= envelope <= count) }
+
+  var fall = from_hopper(hopper, count)
+  for _ in 0..rows {
+    invariant fall.falling.size + fall.held.size == count
+    invariant every envelope: Int { fall.copies(envelope) == Int(1 <= envelope <= count) }
+
+    fall.cross_row(design)
+  }
+
+  fall
+}

@@ -1,0 +1,114 @@
+// Runs a batch, and only then reads the addresses to see how it went.
+import ./batch { Batch, Town, Wall }
+import ./machine { Fall }
+import ./parts { Cell, Design }
+
+pub type Place = sack(Town) | pocket(Cell) | floor
+
+pub type Verdict = delivered | missorted | stuck | spilled
+
+pub data Ending { address: Town, place: Place }
+
+pub fn Ending.verdict(self) -> Verdict {
+  match @place {
+    :sack(town) => if town == @address { :delivered } else { :missorted }
+    :pocket(_) => :stuck
+    :floor => :spilled
+  }
+}
+
+// Envelope n's ending is at index n - 1.
+pub data Outcome { fall: Fall, endings: List<Ending> }
+
+pub fn Outcome.total(self, verdict: Verdict) -> Size {
+  @endings.count(ending => ending.verdict() == verdict)
+}
+
+fn place_under(wall: Wall, column: Int) -> Place {
+  if wall.sack_under(column) is some(town) { :sack(town) } else { :floor }
+}
+
+fn place_of(wall: Wall, fall: Fall, envelope: Int) -> Place {
+  proved require fall.copies(envelope) == 1
+  claim every each in fall.held {
+    if each.envelope == envelope { result is :pocket(_) }
+  }
+
+  claim every each in fall.falling {
+    if each.envelope == envelope { result == place_under(wall, each.cell.column) }
+  }
+
+  if fall.held.first_where(each => each.envelope == envelope) is some(held) {
+    return :pocket(held.cell)
+  }
+
+  landed = fall.falling.first_where(each => each.envelope == envelope) else panic("a lost envelope")
+  place_under(wall, landed.cell.column)
+}
+
+// Drops the first `count` envelopes of a batch.
+pub fn run(batch: Batch, design: Design, count: Size) -> Outcome {
+  // Each envelope is in just one place, and the totals match.
+  claim every envelope in 1..=count { result.fall.copies(envelope) == 1 }
+  claim result.endings.size == count
+  claim result.total(:delivered)
+      + result.total(:missorted)
+      + result.total(:stuck)
+      + result.total(:spilled)
+    == count
+
+  // Each ending is that of its own envelope.
+  claim result.fall == machine.drop(design, batch.wall.hopper, batch.wall.rows, count)
+  claim every at, ending in result.endings {
+    ending.address == batch.address(at + 1)
+      and ending.place == place_of(batch.wall, result.fall, at + 1)
+  }
+
+  fall = machine.drop(design, batch.wall.hopper, batch.wall.rows, count)
+  endings = List.filled_by(count, at => Ending {
+    address: batch.address(at + 1),
+    place: place_of(batch.wall, fall, at + 1),
+  })
+
+  Outcome { fall, endings }
+}
+
+pub fn sorts(batch: Batch, design: Design) -> Bool {
+  // Nothing is left in a pocket, and all that comes out lands in the sack that it's addressed to.
+  spec fall = machine.drop(design, batch.wall.hopper, batch.wall.rows, batch.size)
+  claim result
+    == (fall.held.is_empty() and every each in fall.falling {
+      batch.wall.sack_under(each.cell.column) == batch.address(each.envelope)
+    })
+
+  outcome = run(batch, design, batch.size)
+  prove every each in fall.held { 1 <= each.envelope <= batch.size } by {
+    prove fall.copies(each.envelope) > 0
+  }
+
+  prove every each in fall.falling { 1 <= each.envelope <= batch.size } by {
+    prove fall.copies(each.envelope) > 0
+  }
+
+  prove every each in fall.held { outcome.endings[each.envelope - 1].place is :pocket(_) }
+  prove every each in fall.falling {
+    outcome.endings[each.envelope - 1].place == place_under(batch.wall, each.cell.column)
+  }
+
+  prove every at, _ in outcome.endings {
+    not fall.held.is_empty() or any each in fall.falling { each.envelope == at + 1 }
+  } by {
+    prove fall.copies(at + 1) > 0
+  }
+
+  outcome.endings.all(ending => ending.verdict() == :delivered)
+}
+
+pub proof fn no_part_can_read(a: Batch, b: Batch, design: Design, count: Size) {
+  require a.wall == b.wall
+
+  claim run(a, design, count).fall == run(b, design, count).fall
+  claim every at in 0..count {
+    run(a, design, count).endings[at].place == run(b, design, count).endings[at].place
+  }
+}

@@ -13,7 +13,7 @@ pub data Wall {
   rows: Size,
   hopper: Size,        // the column that it's above
   sacks: List<Town?>,  // what stands under each column
-} where hopper < sacks.size
+} where hopper < sacks.size and Town.all.all(town => sacks.count(sack => sack == town) <= 1)
 
 pub fn Wall.columns(self) -> Size { @sacks.size }
 

@@ -1,0 +1,111 @@
+// Reads a line that the player typed.
+import ./parts { Cell, Design, Kind, Part, Side, parse_cell, parse_fitting }
+
+pub type Command =
+  | fit(Design)
+  | remove(List<Cell>)
+  | clear
+  | undo
+  | show
+  | run
+  | best
+  | batches
+  | play(Int)
+  | next
+  | help
+  | quit
+
+pub data NotUnderstood { advice: Text }
+
+pub const help = """
+  Get every envelope from the hopper V to its own sack, with as few parts as you
+  can. Envelopes fall one at a time, and no part can read an address.
+
+    / \\  A slide moves each envelope one column to its side.
+    < >  A flap does that too, and then flips to point the other way.
+    U    A pocket holds one envelope. The next knocks it loose and falls through
+         ahead of it, which leaves the pocket empty.
+
+  Build  slide c2 left, flap c2 right, pocket c2    fit a part
+         c1< b2U d2/        fit several, by their symbols
+         remove c2 d3       take parts down
+         clear, undo, show  empty the wall, take back a change, or look again
+         best               put back your best design
+  Try    run                drop the whole batch, and score it
+  Go     batches            list the batches and your scores
+         play 3, next       go to another batch
+         help, quit
+  """
+
+table lone_word(word: Str) -> Command? {
+  "clear"          => :clear
+  "undo"           => :undo
+  "show"           => :show
+  "run"            => :run
+  "best"           => :best
+  "batches"        => :batches
+  "next"           => :next
+  "help" or "?"    => :help
+  "quit" or "exit" => :quit
+  else             => none
+}
+
+table side_named(word: Str) -> Side? {
+  "left" or "l"  => :left
+  "right" or "r" => :right
+  else           => none
+}
+
+fn usage(example: Str) -> NotUnderstood {
+  NotUnderstood { advice: "Write it like this: {example}" }
+}
+
+fn named_fitting(kind: Kind, words: [Str]) -> Design? {
+  part: Part = match (kind, words) {
+    (:slide, [_, side]) => :slide(try side_named(side))
+    (:flap, [_, side]) => :flap(try side_named(side))
+    (:pocket, [_]) => :pocket
+    else => return none
+  }
+
+  Map.of_pairs([(try parse_cell(words[0]), part)])
+}
+
+fn one_number(words: [Str]) -> Int? {
+  [word] = words else return none
+  word.to_int()
+}
+
+// Returns none for a blank line.
+pub fn parse(line: Str) -> Command? {
+  lower = line.lower_ascii()
+  words = lower.words().list()
+  verb = try words.first()
+  rest = words[1..]
+
+  if lone_word(verb) is some(command) {
+    if not rest.is_empty() { fail usage(verb) }
+    return command
+  }
+
+  match verb {
+    "slide" => :fit(named_fitting(:slide, rest) else fail usage("slide c2 left"))
+    "flap" => :fit(named_fitting(:flap, rest) else fail usage("flap c2 right"))
+    "pocket" => :fit(named_fitting(:pocket, rest) else fail usage("pocket c2"))
+    "remove" => {
+      cells = rest.filter_map(parse_cell)
+      if cells.is_empty() or cells.size < rest.size { fail usage("remove c2") }
+      :remove(cells)
+    }
+    "play" => :play(one_number(rest) else fail usage("play 3"))
+    else => {
+      fittings = words.filter_map(parse_fitting)
+      if fittings.is_empty() {
+        fail NotUnderstood { advice: "That isn't a command. Try `help`." }
+      }
+
+      if fittings.size < words.size { fail usage("c1< b2U d2/") }
+      :fit(Map.of_pairs(fittings))
+    }
+  }
+}

@@ -1,0 +1,33 @@
+import ./parts { design_of }
+
+expect parse(" \t") is none
+expect parse("  RUN ") == :run
+expect parse("play 12") == :play(12)
+expect parse("slide C2 left") == :fit(design_of("c2/"))
+expect parse("flap c2 r") == :fit(design_of("c2>"))
+expect parse("pocket c2") == :fit(design_of("c2U"))
+expect parse("c1< b2u c1>") == :fit(design_of("c1> b2U"))
+expect parse("remove a1 b3") == :remove([Cell { row: 0, column: 0 }, Cell { row: 2, column: 1 }])
+expect parse("dance") fails NotUnderstood { advice: "That isn't a command. Try `help`." }
+
+test "a mistyped command gets an example" {
+  (line, example) = each(
+    ("slide c2", "slide c2 left"),
+    ("flap c2 up", "flap c2 right"),
+    ("pocket", "pocket c2"),
+    ("pocket c2 left", "pocket c2"),
+    ("remove", "remove c2"),
+    ("remove c2 it", "remove c2"),
+    ("play 99999999999999999999", "play 3"),
+    ("run fast", "run"),
+    ("c1< c2", "c1< b2U d2/"),
+  )
+  var advice = ""
+  _ = parse(line) catch e { advice = e.advice }
+  expect advice == "Write it like this: {example}"
+}
+
+test "any line is a command, a mistake or blank" (line: Text) {
+  command = parse(line) catch _ { return }
+  expect (command is none) == line.is_blank()
+}

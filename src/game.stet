@@ -1,0 +1,108 @@
+// A sitting: it carries out commands, and returns what to print.
+import unicode
+import ./batch { Batch }
+import ./board { Board, Refusal }
+import ./campaign
+import ./command { Command }
+import ./outcome
+import ./parts { Cell }
+import ./picture
+import ./report
+
+pub type Game { boards: List<Board>, current: Size = 0 }
+
+pub fn Game.new() -> Game {
+  Game { boards: campaign.puzzles.map(puzzle => Board(puzzle)) }
+}
+
+pub fn Game.welcome(self) -> Text {
+  """
+    THE INVITATION CHUTES
+    Fit the wall so that each invitation falls from the hopper V into its own sack.
+    Type `help` for the parts and the commands.
+
+    {@introduction()}
+    """
+}
+
+fn Game.introduction(self) -> Text {
+  board = @boards[@current]
+  picture.introduction(board.puzzle, board.design)
+}
+
+pub fn Game.respond(edit self, order: Command) -> Text {
+  @carry_out(order) catch refusal { explain(refusal, @boards[@current].puzzle.batch) }
+}
+
+fn Game.carry_out(edit self, order: Command) -> Text {
+  edit board = @boards[@current]
+  match order {
+    :fit(fittings) => board.fit(fittings)
+    :remove(cells) => board.remove(cells)
+    :clear => board.rebuild(Map())
+    :undo => board.undo()
+    :best => board.rebuild(board.best else return "You haven't sorted this batch yet.")
+    :show => {}
+    :run => return @run()
+    :batches => return @scorecard()
+    :play(number) => return @play(number)
+    :next => return @play(@current + 2)
+    :help => return command.help
+    :quit => return @standing()
+  }
+
+  picture.workbench(board.puzzle, board.design)
+}
+
+fn explain(refusal: Refusal, batch: Batch) -> Text {
+  match refusal {
+    :off_the_wall(cell) => {
+      corner = Cell { row: batch.wall.rows - 1, column: batch.wall.columns() - 1 }
+      "There's no {cell.name()}. This wall goes from a1 to {corner.name()}."
+    }
+    :too_many(kind) => match batch.supply.count(kind) {
+      0 => "This batch comes with no {kind}s."
+      count => "This batch comes with only {count.with_noun(kind.name)}."
+    }
+    :empty_cell(cell) => "There's no part at {cell.name()}."
+    :nothing_to_undo => "There's nothing to undo."
+  }
+}
+
+fn Game.run(edit self) -> Text {
+  edit board = @boards[@current]
+  score = board.submit()
+  batch = board.puzzle.batch
+  endings = report.endings(outcome.run(batch, board.design, batch.size))
+  parts_used = score else return "{endings}\nNot sorted yet."
+  """
+    {endings}
+    {report.score(parts_used, board.puzzle.par())}
+    Your design: {parts.shorthand(board.design)}
+    {@standing()}
+    """
+}
+
+fn Game.play(edit self, number: Int) -> Text {
+  if not 1 <= number <= @boards.size { return "The batches go from 1 to {@boards.size}." }
+  @current = number - 1
+  @introduction()
+}
+
+fn Game.standing(self) -> Text {
+  sorted = @boards.count(board => board.best is not none)
+  at_par = @boards.count(board => board.best?.size == board.puzzle.par())
+  cheer = if sorted == @boards.size { " The wedding is on!" } else { "" }
+  "You've sorted {sorted} of {@boards.size} batches, {at_par} at par.{cheer}"
+}
+
+fn Game.scorecard(self) -> Text {
+  var rows: List<List<Text>> = [["", "Batch", "Par", "Best"]]
+  for at, board in @boards {
+    pointer = if at == @current { "> " } else { "" }
+    best = board.best.map(design => "{design.size}") else "-"
+    rows.push(["{pointer}{at + 1}", board.puzzle.title, "{board.puzzle.par()}", best])
+  }
+
+  unicode.format_table(rows, [:right, :left, :right, :right]) + @standing()
+}

@@ -1,0 +1,43 @@
+// Returns the reply to the last line.
+fn Game.enter(edit self, lines: Str) -> Text {
+  var reply = ""
+  for line in lines.lines() {
+    reply = @respond(command.parse(line) else panic("a blank line"))
+  }
+
+  reply
+}
+
+fn reply(lines: Str) -> Text {
+  var game = Game()
+  game.enter(lines)
+}
+
+expect reply("f1/") == "There's no f1. This wall goes from a1 to e3."
+expect reply("c1<") == "This batch comes with no flaps."
+expect reply("next\nc1< c2<") == "This batch comes with only 1 flap."
+expect reply("remove c1") == "There's no part at c1."
+expect reply("c1/ b2/\nbest") == "You haven't sorted this batch yet."
+expect reply("c1/\nclear") == reply("show")
+expect reply("c1/\nclear\nundo") == reply("c1/")
+expect reply("c1/ b2/\nrun\nclear\nbest") == reply("c1/ b2/")
+expect reply("c1/\nplay 5\nplay 1\nshow") == reply("c1/")
+expect reply("play 0").starts_with("The batches go from 1 to 12.")
+expect reply("play 12\nnext").starts_with("The batches go from 1 to 12.")
+expect reply("next\nc1< d2\\\nrun").contains("0 sorted, 6 in a wrong sack")
+expect reply("run\nquit") == "You've sorted 0 of 12 batches, 0 at par."
+
+test "the scorecard shows the best score" {
+  lines = reply("c1/ b2/ e3/\nrun\nbatches").lines().map(line => line.words().list().join(" "))
+  expect lines[1] == "> 1 Save the Date 2 3" and lines[2] == "2 Both Families 2 -"
+  expect lines[13] == "You've sorted 1 of 12 batches, 0 at par."
+}
+
+test "the whole game can be won at par" {
+  var game = Game()
+  for puzzle in campaign.puzzles {
+    _ = game.enter("{parts.shorthand(puzzle.solution)}\nrun\nnext")
+  }
+
+  expect game.standing() == "You've sorted 12 of 12 batches, 12 at par. The wedding is on!"
+}

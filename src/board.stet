@@ -4,7 +4,12 @@ import ./outcome
 import ./parts { Cell, Design, Kind }
 import ./puzzle { Puzzle }
 
-pub type Refusal = off_the_wall(Cell) | too_many(Kind) | empty_cell(Cell) | nothing_to_undo
+pub type Refusal =
+  | off_the_wall(Cell)
+  | too_many(Kind)
+  | empty_cell(Cell)
+  | nothing_to_undo
+  | no_such_envelope
 
 pub type Board {
   pub readonly puzzle: Puzzle,

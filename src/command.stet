@@ -8,6 +8,9 @@ pub type Command =
   | undo
   | show
   | run
+  | trace_envelope(Int)
+  | trace_cell(Cell)
+  | drop(Int)
   | best
   | batches
   | play(Int)
@@ -32,6 +35,9 @@ pub const help = """
          clear, undo, show  empty the wall, take back a change, or look again
          best               put back your best design
   Try    run                drop the whole batch, and score it
+         trace 3            follow the third envelope
+         trace c2           list what leaves a cell, in order
+         drop 3             see the flaps and pockets after three envelopes
   Go     batches            list the batches and your scores
          play 3, next       go to another batch
          help, quit
@@ -97,6 +103,12 @@ pub fn parse(line: Str) -> Command? {
       if cells.is_empty() or cells.size < rest.size { fail usage("remove c2") }
       :remove(cells)
     }
+    "trace" => if rest is [word] and parse_cell(word) is some(cell) {
+      :trace_cell(cell)
+    } else {
+      :trace_envelope(one_number(rest) else fail usage("trace 3, or trace c2"))
+    }
+    "drop" => :drop(one_number(rest) else fail usage("drop 3"))
     "play" => :play(one_number(rest) else fail usage("play 3"))
     else => {
       fittings = words.filter_map(parse_fitting)

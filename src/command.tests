@@ -2,6 +2,8 @@ import ./parts { design_of }
 
 expect parse(" \t") is none
 expect parse("  RUN ") == :run
+expect parse("trace 3") == :trace_envelope(3)
+expect parse("trace a3") == :trace_cell(Cell { row: 2, column: 0 })
 expect parse("play 12") == :play(12)
 expect parse("slide C2 left") == :fit(design_of("c2/"))
 expect parse("flap c2 r") == :fit(design_of("c2>"))
@@ -19,6 +21,8 @@ test "a mistyped command gets an example" {
     ("remove", "remove c2"),
     ("remove c2 it", "remove c2"),
     ("play 99999999999999999999", "play 3"),
+    ("trace", "trace 3, or trace c2"),
+    ("drop c2", "drop 3"),
     ("run fast", "run"),
     ("c1< c2", "c1< b2U d2/"),
   )

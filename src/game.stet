@@ -8,6 +8,7 @@ import ./outcome
 import ./parts { Cell }
 import ./picture
 import ./report
+import ./tracing
 
 pub type Game { boards: List<Board>, current: Size = 0 }
 
@@ -44,6 +45,9 @@ fn Game.carry_out(edit self, order: Command) -> Text {
     :best => board.rebuild(board.best else return "You haven't sorted this batch yet.")
     :show => {}
     :run => return @run()
+    :trace_envelope(envelope) => return tracing.follow(board.puzzle.batch, board.design, envelope)
+    :trace_cell(cell) => return tracing.watch(board.puzzle.batch, board.design, cell)
+    :drop(count) => return tracing.pause_after(board.puzzle.batch, board.design, count)
     :batches => return @scorecard()
     :play(number) => return @play(number)
     :next => return @play(@current + 2)
@@ -65,6 +69,7 @@ fn explain(refusal: Refusal, batch: Batch) -> Text {
       count => "This batch comes with only {count.with_noun(kind.name)}."
     }
     :empty_cell(cell) => "There's no part at {cell.name()}."
+    :no_such_envelope => "The envelopes go from 1 to {batch.size}."
     :nothing_to_undo => "There's nothing to undo."
   }
 }
@@ -73,8 +78,13 @@ fn Game.run(edit self) -> Text {
   edit board = @boards[@current]
   score = board.submit()
   batch = board.puzzle.batch
-  endings = report.endings(outcome.run(batch, board.design, batch.size))
-  parts_used = score else return "{endings}\nNot sorted yet."
+  result = outcome.run(batch, board.design, batch.size)
+  endings = report.endings(result)
+  parts_used = score else {
+    stray = result.endings.find_where(each => each.verdict() != :delivered) else panic("no stray")
+    return "{endings}\nNot sorted yet. `trace {stray + 1}` follows the first stray."
+  }
+
   """
     {endings}
     {report.score(parts_used, board.puzzle.par())}

@@ -25,6 +25,10 @@ expect reply("c1/\nplay 5\nplay 1\nshow") == reply("c1/")
 expect reply("play 0").starts_with("The batches go from 1 to 12.")
 expect reply("play 12\nnext").starts_with("The batches go from 1 to 12.")
 expect reply("next\nc1< d2\\\nrun").contains("0 sorted, 6 in a wrong sack")
+expect reply("next\nc1>\nrun").ends_with("`trace 1` follows the first stray.")
+expect reply("trace 5") == "The envelopes go from 1 to 4."
+expect reply("drop 0") == "The envelopes go from 1 to 4."
+expect reply("trace a4") == "There's no a4. This wall goes from a1 to e3."
 expect reply("run\nquit") == "You've sorted 0 of 12 batches, 0 at par."
 
 test "the scorecard shows the best score" {

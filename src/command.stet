@@ -11,6 +11,7 @@ pub type Command =
   | trace_envelope(Int)
   | trace_cell(Cell)
   | drop(Int)
+  | hint
   | best
   | batches
   | play(Int)
@@ -38,6 +39,7 @@ pub const help = """
          trace 3            follow the third envelope
          trace c2           list what leaves a cell, in order
          drop 3             see the flaps and pockets after three envelopes
+         hint               learn one step toward a design at par
   Go     batches            list the batches and your scores
          play 3, next       go to another batch
          help, quit
@@ -48,6 +50,7 @@ table lone_word(word: Str) -> Command? {
   "undo"           => :undo
   "show"           => :show
   "run"            => :run
+  "hint"           => :hint
   "best"           => :best
   "batches"        => :batches
   "next"           => :next

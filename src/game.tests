@@ -45,3 +45,16 @@ test "the whole game can be won at par" {
 
   expect game.standing() == "You've sorted 12 of 12 batches, 12 at par. The wedding is on!"
 }
+
+expect reply("hint") == "One design at par has a slide at c1. Try: c1/"
+
+test "following the hints reaches par, even from a wrong start" {
+  var game = Game()
+  _ = game.enter("play {each(1..=12)}\na1/ c1\\")
+  for _ in 0..15 {
+    (_, advice) = game.enter("hint").cut_text("Try: ")
+    _ = game.enter(advice else panic("no advice"))
+  }
+
+  expect game.standing() == "You've sorted 1 of 12 batches, 1 at par."
+}

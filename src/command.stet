@@ -16,6 +16,7 @@ pub type Command =
   | batches
   | play(Int)
   | next
+  | surprise(seed: Int?)
   | help
   | quit
 
@@ -42,6 +43,7 @@ pub const help = """
          hint               learn one step toward a design at par
   Go     batches            list the batches and your scores
          play 3, next       go to another batch
+         surprise           make up a batch (`surprise 42` is always the same)
          help, quit
   """
 
@@ -112,6 +114,8 @@ pub fn parse(line: Str) -> Command? {
       :trace_envelope(one_number(rest) else fail usage("trace 3, or trace c2"))
     }
     "drop" => :drop(one_number(rest) else fail usage("drop 3"))
+    "surprise" if rest.is_empty() => :surprise(none)
+    "surprise" => :surprise(one_number(rest) else fail usage("surprise 42"))
     "play" => :play(one_number(rest) else fail usage("play 3"))
     else => {
       fittings = words.filter_map(parse_fitting)

@@ -23,6 +23,7 @@ test "a mistyped command gets an example" {
     ("play 99999999999999999999", "play 3"),
     ("trace", "trace 3, or trace c2"),
     ("drop c2", "drop 3"),
+    ("surprise me", "surprise 42"),
     ("run fast", "run"),
     ("c1< c2", "c1< b2U d2/"),
   )

@@ -8,6 +8,7 @@ import ./outcome
 import ./parts { Cell }
 import ./picture
 import ./report
+import ./surprise
 import ./tracing
 
 pub type Game { boards: List<Board>, current: Size = 0 }
@@ -52,6 +53,7 @@ fn Game.carry_out(edit self, order: Command) -> Text {
     :batches => return @scorecard()
     :play(number) => return @play(number)
     :next => return @play(@current + 2)
+    :surprise(seed) => return @deal(seed else Random.below(100_000))
     :help => return command.help
     :quit => return @standing()
   }
@@ -112,9 +114,22 @@ fn Game.run(edit self) -> Text {
 }
 
 fn Game.play(edit self, number: Int) -> Text {
-  if not 1 <= number <= @boards.size { return "The batches go from 1 to {@boards.size}." }
+  if not 1 <= number <= @boards.size {
+    return "The batches go from 1 to {@boards.size}. `surprise` makes up another."
+  }
+
   @current = number - 1
   @introduction()
+}
+
+// Goes to a seed's batch, which joins the end of the list if it's new.
+fn Game.deal(edit self, seed: Int) -> Text {
+  if @boards.find_where(board => board.puzzle.title == surprise.title(seed)) is some(at) {
+    return @play(at + 1)
+  }
+
+  @boards.push(Board(surprise.invent(seed)))
+  @play(@boards.size)
 }
 
 fn Game.standing(self) -> Text {

@@ -58,3 +58,10 @@ test "following the hints reaches par, even from a wrong start" {
 
   expect game.standing() == "You've sorted 1 of 12 batches, 1 at par."
 }
+
+expect reply("surprise").starts_with("== Surprise ")
+
+test "a surprise joins the list once, and keeps its design" {
+  expect reply("surprise 3\nsurprise 4\nsurprise 3\nquit").contains("0 of 14 batches")
+  expect reply("surprise 3\na1/\nplay 1\nsurprise 3") == reply("surprise 3\na1/\nplay 13")
+}

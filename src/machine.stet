@@ -48,6 +48,9 @@ pub fn from_hopper(column: Int, count: Size) -> Fall {
   Fall { falling }
 }
 
+// The cells that a stream falls into, each once.
+pub fn busy_cells(stream: [Position]) -> List<Cell> { Set.of(stream.map(each => each.cell)).keys() }
+
 fn Position.below(self, step: Int) -> Position {
   Position { envelope: @envelope, cell: Cell { row: @cell.row + 1, column: @cell.column + step } }
 }

@@ -60,9 +60,7 @@ fn Search.finish(edit self, stream: [Position]) -> Bool {
   if @design.size + needed > @budget { return false }
   if not @tried.add((copy stream, Kind.all.map(kind => used(@design, kind)))) { return false }
 
-  var busy_cells = List<Cell>()
-  for each in stream { busy_cells.push_unique(each.cell) }
-  @fill_row(stream, busy_cells, is_bare: true)
+  @fill_row(stream, machine.busy_cells(stream), is_bare: true)
 }
 
 // Tries each way to fill `cells`, which are what's left of the row that `stream` falls into.
@@ -70,7 +68,7 @@ fn Search.fill_row(edit self, stream: [Position], cells: [Cell], is_bare: Bool) 
   cell = cells.first() else {
     // A bare row never helps, since all that's below it could move up.
     if is_bare { return false }
-    var fall = Fall { falling: stream }
+    var fall = Fall { falling: copy stream }
     fall.cross_row(@design)
     return fall.held.is_empty() and @finish(fall.falling)
   }

@@ -15,6 +15,10 @@ expect_text "You've sorted 2 of 12 batches, 2 at par."
 expect_text "That isn't a command."
 expect_text '4 on the floor'
 
+# Every seed deals a batch, which the program only does once it has checked a solution.
+seq 1 3000 | sed 's/^/surprise /' | { cat; echo quit; } | "$PROGRAM" > out
+expect_text '0 of 3012 batches'
+
 "$PROGRAM" --help > out
 expect_text usage
 

@@ -20,3 +20,13 @@
 ## Other rules
 - Envelopes fall one at a time, so their paths can cross and merge without a jam. If several have
   been knocked loose, the one in the lowest pocket falls first.
+- An envelope that slides off an edge, or comes down where there's no sack, ends on the floor.
+- Every run and trace starts with empty pockets, and with each flap as it was fitted.
+- A trace draws the flaps on its path as that envelope found them, and the others as they were fitted.
+- A part that's fitted over another sends that one back to the supply. A line that fits or removes
+  several parts is done whole or not at all, and is one step for `undo`.
+- A part counts toward the score even if no envelope touches it. Hints and runs cost nothing.
+- Batches can be played in any order, and each keeps its own wall, undo steps and best score.
+- A surprise has 16 envelopes and a par of 5 to 8, and joins the end of the list of batches.
+- A mistyped line gets advice on standard output, and the game goes on. `quit` or the end of the
+  input exits with 0. A wrong argument, or input that can't be read, exits with 2.

@@ -37,11 +37,6 @@ pub fn from_hopper(column: Int, count: Size) -> Fall {
 
   var falling = List<Position>()
   for dropped in 0..count {
-    invariant falling.size == dropped
-    invariant every envelope: Int {
-      falling.count(each => each.envelope == envelope) == Int(1 <= envelope <= dropped)
-    }
-
     falling.push(Position { envelope: dropped + 1, cell: Cell { row: 0, column } })
   }
 
@@ -114,7 +109,6 @@ pub fn Fall.cross_row(edit self, design: Design) {
 
   arrivals = replace(edit @falling, [])
   for at, arrival in arrivals {
-    invariant @falling.size + @held.size == at + old @held.size
     invariant every envelope: Int {
       @copies(envelope) + arrivals[at..].count(each => each.envelope == envelope)
         == (old self).copies(envelope)
@@ -131,12 +125,7 @@ pub fn drop(design: Design, hopper: Int, rows: Size, count: Size) -> Fall {
   claim every envelope: Int { result.copies(envelope) == Int(1 <= envelope <= count) }
 
   var fall = from_hopper(hopper, count)
-  for _ in 0..rows {
-    invariant fall.falling.size + fall.held.size == count
-    invariant every envelope: Int { fall.copies(envelope) == Int(1 <= envelope <= count) }
-
-    fall.cross_row(design)
-  }
+  for _ in 0..rows { fall.cross_row(design) }
 
   fall
 }

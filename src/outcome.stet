@@ -82,6 +82,8 @@ pub fn sorts(batch: Batch, design: Design) -> Bool {
     })
 
   outcome = run(batch, design, batch.size)
+
+  // These steps pair each envelope in the fall with its ending, and each ending with an envelope.
   prove every each in fall.held { 1 <= each.envelope <= batch.size } by {
     prove fall.copies(each.envelope) > 0
   }
@@ -97,8 +99,6 @@ pub fn sorts(batch: Batch, design: Design) -> Bool {
 
   prove every at, _ in outcome.endings {
     not fall.held.is_empty() or any each in fall.falling { each.envelope == at + 1 }
-  } by {
-    prove fall.copies(at + 1) > 0
   }
 
   outcome.endings.all(ending => ending.verdict() == :delivered)

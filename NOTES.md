@@ -1,11 +1,7 @@
 # Notes
 
 ## Open questions
-- **What becomes of the envelope that knocks a pocket loose?** SPEC.md doesn't say. Here it falls
-  through, the held one follows it, and the pocket is empty again, so a pocket swaps each pair. If it
-  took the other's place, a used pocket would always keep an invitation, and no design that used one
-  could sort a whole batch.
-- **Should scores outlast a sitting?** SPEC.md asks for no files, so nothing is saved.
+None.
 
 ## Rules that must always hold
 1. No envelope is lost or doubled. Each ends in one sack, in one pocket or on the floor, and the
@@ -18,6 +14,9 @@
    worse.
 
 ## Other rules
+- The envelope that knocks a pocket loose falls ahead of the one that was held, and leaves the pocket
+  empty.
+- Nothing is saved between sittings.
 - Envelopes fall one at a time, so their paths can cross and merge without a jam. If several have
   been knocked loose, the one in the lowest pocket falls first.
 - An envelope that slides off an edge, or comes down where there's no sack, ends on the floor.

@@ -4,6 +4,7 @@ import ./batch { Batch }
 import ./board { Board, Refusal }
 import ./campaign
 import ./command { Command }
+import ./hint
 import ./outcome
 import ./parts { Cell }
 import ./picture
@@ -49,7 +50,7 @@ fn Game.carry_out(edit self, order: Command) -> Text {
     :trace_envelope(envelope) => return tracing.follow(board.puzzle.batch, board.design, envelope)
     :trace_cell(cell) => return tracing.watch(board.puzzle.batch, board.design, cell)
     :drop(count) => return tracing.pause_after(board.puzzle.batch, board.design, count)
-    :hint => return hint(board)
+    :hint => return hint.choose(board).advice()
     :batches => return @scorecard()
     :play(number) => return @play(number)
     :next => return @play(@current + 2)
@@ -75,23 +76,6 @@ fn explain(refusal: Refusal, batch: Batch) -> Text {
     :no_such_envelope => "The envelopes go from 1 to {batch.size}."
     :nothing_to_undo => "There's nothing to undo."
   }
-}
-
-fn hint(board: Board) -> Text {
-  solution = board.puzzle.solution
-  if board.design.size == solution.size and outcome.sorts(board.puzzle.batch, board.design) {
-    return "This can't be bettered. Try: run"
-  }
-
-  for (cell, part) in parts.in_reading_order(solution) {
-    if board.design.get(cell) != part {
-      return "One design at par has a {part.kind()} at {cell.name()}. Try: {cell.name()}{part.symbol()}"
-    }
-  }
-
-  extra = board.design.keys().first_where(cell => not solution.has(cell))
-    else panic("a design that has all of the solution, and no more, is at par")
-  "You have all that you need, and more. Try: remove {extra.name()}"
 }
 
 fn Game.run(edit self) -> Text {

@@ -47,6 +47,8 @@ test "the whole game can be won at par" {
 }
 
 expect reply("hint") == "One design at par has a slide at c1. Try: c1/"
+expect reply("c1/ b2/ e3/ a1/\nhint") == "You have all that you need, and more. Try: remove e3"
+expect reply("c2/ b3/\nhint") == "This can't be bettered. Try: run"
 
 test "following the hints reaches par, even from a wrong start" {
   var game = Game()

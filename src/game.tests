@@ -50,6 +50,37 @@ expect reply("hint") == "One design at par has a slide at c1. Try: c1/"
 expect reply("c1/ b2/ e3/ a1/\nhint") == "You have all that you need, and more. Try: remove e3"
 expect reply("c2/ b3/\nhint") == "This can't be bettered. Try: run"
 
+test "with none to spare, a hint names the first part of that kind that's out of place" {
+  (lines, wanted, misplaced) = each(
+    ("play 2\na1<", "flap at c1", "a1"),
+    ("play 6\nc1< d4U", "pocket at b2", "d4"),
+    ("a3/ e2/ a2/ e1\\", "slide at c1", "e1"),  // the highest
+    ("a3/ e2/ a2/ c1/", "slide at b2", "a2"),   // and then the leftmost
+    ("play 4\nc3< d4<", "flap at c1", "d4"),    // c3 only points the wrong way
+    ("play 2\nc1/ d2<", "flap at c1", "d2"),    // both cells need another kind
+  )
+
+  expect reply("{lines}\nhint")
+    == "One design at par has a {wanted}, but you have none to spare. Try: remove {misplaced}"
+}
+
+test "a hint advises a part that can be fitted, if only by turning the last one around" {
+  (lines, advice) = each(
+    ("play 2\nc1<", "flap at c1. Try: c1>"),
+    ("c1\\ a1/ a2/ a3/", "slide at c1. Try: c1/"),
+    ("play 6\nc1< d2<", "pocket at b2. Try: b2U"),
+    ("play 2\na1<\nremove a1", "flap at c1. Try: c1>"),
+    ("play 2\na1<\nremove a1\nc1>", "slide at d2. Try: d2\\"),
+  )
+
+  expect reply("{lines}\nhint") == "One design at par has a {advice}"
+}
+
+test "a hint changes nothing" {
+  after = each("show", "undo", "run")
+  expect reply("play 2\nc1/ d2<\nhint\n{after}") == reply("play 2\nc1/ d2<\n{after}")
+}
+
 test "following the hints reaches par, even from a wrong start" {
   var game = Game()
   _ = game.enter("play {each(1..=12)}\na1/ c1\\")

@@ -12,6 +12,8 @@ None.
 5. I can't fit more parts than were supplied, or fit one off the wall.
 6. My score is the number of parts on the wall. Only a sorted batch scores, and my best never gets
    worse.
+7. Whatever is on my wall, the game accepts the line that a hint tells me to try.
+8. From any wall, in any batch, doing what each hint says ends with the batch sorted at par.
 
 ## Other rules
 - The envelope that knocks a pocket loose falls ahead of the one that was held, and leaves the pocket

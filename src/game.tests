@@ -1,3 +1,5 @@
+import random { Rng }
+
 // Returns the reply to the last line.
 fn Game.enter(edit self, lines: Str) -> Text {
   var reply = ""
@@ -90,6 +92,48 @@ test "following the hints reaches par, even from a wrong start" {
   }
 
   expect game.standing() == "You've sorted 1 of 12 batches, 1 at par."
+}
+
+// Fits some of the solution, and then parts at random, often until the supply has run out.
+fn Game.muddle(edit self, edit rng: Rng) {
+  puzzle = @boards[@current].puzzle
+  wall = puzzle.batch.wall
+  _ = @respond(:clear)
+  _ = @respond(:fit(puzzle.solution.filter((_, _) => rng.chance(0.5))))
+  for _ in 0..rng.below(40) {
+    cell = Cell { row: rng.below(wall.rows), column: rng.below(wall.columns()) }
+    part = parts.all_parts[rng.below(parts.all_parts.size)]
+    _ = @respond(:fit(Map.of_pairs([(cell, part)])))
+  }
+}
+
+// Types what each hint says to try, and returns the reply to the run that they end with.
+fn Game.follow_hints(edit self) -> Text {
+  // At worst, every part has to come down, and all of the solution go up.
+  board = @boards[@current]
+  for _ in 0..=board.design.size + board.puzzle.par() {
+    (_, some(line)) = @enter("hint").cut_text("Try: ") else panic("no advice")
+    if line == "run" { return @enter(line) }
+
+    // A line that's accepted draws the wall, and one that's refused says why.
+    answer = @enter(line)
+    expect answer == @enter("show")
+  }
+
+  panic("the hints go on for too long")
+}
+
+test "from any wall, each hint is accepted, and they end at par" (seed: Int) {
+  set_time_limit(120s)
+  var game = Game(), rng = random.new(seed)
+  _ = game.enter("surprise {seed}")
+  for number in 1..=game.boards.size {
+    _ = game.enter("play {number}")
+    game.muddle(edit rng)
+    expect game.follow_hints().contains("That's par!")
+  }
+
+  expect game.standing() == "You've sorted 13 of 13 batches, 13 at par. The wedding is on!"
 }
 
 expect reply("surprise").starts_with("== Surprise ")

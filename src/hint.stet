@@ -1,11 +1,41 @@
 // Leads the player toward a puzzle's own solution, one step at a time.
 import ./board { Board }
 import ./outcome
-import ./parts { Cell, Part }
+import ./parts { Cell, Design, Part }
 
 pub type Hint = run | fit(Cell, Part) | remove_extra(Cell)
 
+// The wall of a player who has done what a hint says.
+fn followed(take design: Design, hint: Hint) -> Design {
+  match hint {
+    :run => {}
+    :fit(cell, part) => design[cell] = part
+    :remove_extra(cell) => _ = design.swap_remove(cell)
+  }
+
+  design
+}
+
+// How many parts are in one of the two designs, and not in the other.
+spec fn distance(design: Design, solution: Design) -> Int {
+  claim result >= 0
+
+  spec in_place = design.entry_list().filter(entry => solution.get(entry.key) == entry.value)
+  proof pigeonhole(in_place, entry => entry.key, solution.keys())
+  design.size + solution.size - 2 * design.count((cell, part) => solution.get(cell) == part)
+}
+
 pub fn choose(board: Board) -> Hint {
+  // The wall and the supply allow what a hint says.
+  claim board.puzzle.batch.allows(followed(board.design, result))
+
+  // Each hint leads closer to the solution, until the batch is sorted at par.
+  claim result is :run
+    or distance(followed(board.design, result), board.puzzle.solution)
+      < distance(board.design, board.puzzle.solution)
+  claim (result is :run)
+    == (board.design.size == board.puzzle.par() and outcome.sorts(board.puzzle.batch, board.design))
+
   design = board.design
   solution = board.puzzle.solution
   if design.size == solution.size and outcome.sorts(board.puzzle.batch, design) { return :run }

@@ -27,6 +27,10 @@ None.
 - A part that's fitted over another sends that one back to the supply. A line that fits or removes
   several parts is done whole or not at all, and is one step for `undo`.
 - A part counts toward the score even if no envelope touches it. Hints and runs cost nothing.
+- A hint changes nothing. It names the first part of one design at par that I lack, from the top row
+  down and from left to right. If I have none of that kind to spare, and it wouldn't replace one, it
+  tells me to remove the first of that kind, in the same order, that stands where that design has
+  none of that kind, whichever way either points.
 - Batches can be played in any order, and each keeps its own wall, undo steps and best score.
 - A surprise has 16 envelopes and a par of 5 to 8, and joins the end of the list of batches.
 - A mistyped line gets advice on standard output, and the game goes on. `quit` or the end of the

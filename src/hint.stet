@@ -1,16 +1,21 @@
 // Leads the player toward a puzzle's own solution, one step at a time.
+import ./batch { used }
 import ./board { Board }
 import ./outcome
-import ./parts { Cell, Design, Part }
+import ./parts { Cell, Design, Kind, Part }
 
-pub type Hint = run | fit(Cell, Part) | remove_extra(Cell)
+pub type Hint =
+  | run
+  | fit(Cell, Part)
+  | free_up(Kind, needed_at: Cell, misplaced: Cell)
+  | remove_extra(Cell)
 
-// The wall of a player who has done what a hint says.
+// The wall of a player who has done what a hint says. Only the claims use this.
 fn followed(take design: Design, hint: Hint) -> Design {
   match hint {
     :run => {}
     :fit(cell, part) => design[cell] = part
-    :remove_extra(cell) => _ = design.swap_remove(cell)
+    :free_up(_, _, cell) | :remove_extra(cell) => _ = design.swap_remove(cell)
   }
 
   design
@@ -25,6 +30,33 @@ spec fn distance(design: Design, solution: Design) -> Int {
   design.size + solution.size - 2 * design.count((cell, part) => solution.get(cell) == part)
 }
 
+fn kind_at(design: Design, cell: Cell) -> Kind? { design.get(cell)?.kind() }
+
+// Finds the first part of a kind that stands where the solution has none of that kind.
+fn first_misplaced(design: Design, solution: Design, kind: Kind) -> Cell {
+  // There is one, since the design has as many as the solution, and yet leaves one of its cells
+  // out.
+  proved require used(design, kind) >= used(solution, kind)
+  proved require any cell, part in solution {
+    part.kind() == kind and kind_at(design, cell) != kind
+  }
+
+  claim never panics
+  claim kind_at(design, result) == kind and kind_at(solution, result) != kind
+
+  spec fitted = design.entry_list().filter(entry => entry.value.kind() == kind)
+  spec wanted = solution.entry_list().filter(entry => entry.value.kind() == kind)
+  prove fitted.size == used(design, kind) and wanted.size == used(solution, kind)
+  prove if every entry in fitted { kind_at(solution, entry.key) == kind } { false } by {
+    pigeonhole(fitted, entry => entry.key, wanted.map(entry => entry.key))
+  }
+
+  (cell, _) = parts.in_reading_order(design)
+      .first_where(((cell, part)) => part.kind() == kind and kind_at(solution, cell) != kind)
+    else never
+  cell
+}
+
 pub fn choose(board: Board) -> Hint {
   // The wall and the supply allow what a hint says.
   claim board.puzzle.batch.allows(followed(board.design, result))
@@ -36,12 +68,21 @@ pub fn choose(board: Board) -> Hint {
   claim (result is :run)
     == (board.design.size == board.puzzle.par() and outcome.sorts(board.puzzle.batch, board.design))
 
+  batch = board.puzzle.batch
   design = board.design
   solution = board.puzzle.solution
-  if design.size == solution.size and outcome.sorts(board.puzzle.batch, design) { return :run }
+  if design.size == solution.size and outcome.sorts(batch, design) { return :run }
 
   for (cell, part) in parts.in_reading_order(solution) {
-    if design.get(cell) != part { return :fit(cell, part) }
+    if design.get(cell) == part { continue }
+
+    // A part that's fitted over one of its own kind takes nothing more from the supply.
+    kind = part.kind()
+    if kind_at(design, cell) == kind or used(design, kind) < batch.supply.count(kind) {
+      return :fit(cell, part)
+    }
+
+    return :free_up(kind, cell, first_misplaced(design, solution, kind))
   }
 
   extra = design.keys().first_where(cell => not solution.has(cell))
@@ -54,6 +95,9 @@ pub fn Hint.advice(self) -> Text {
     :run => "This can't be bettered. Try: run"
     :fit(cell, part) =>
       "One design at par has a {part.kind()} at {cell.name()}. Try: {cell.name()}{part.symbol()}"
+    :free_up(kind, needed_at, misplaced) =>
+      "One design at par has a {kind} at {needed_at.name()}, but you have none to spare. "
+        + "Try: remove {misplaced.name()}"
     :remove_extra(cell) => "You have all that you need, and more. Try: remove {cell.name()}"
   }
 }

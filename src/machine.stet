@@ -4,6 +4,7 @@
 // Nothing ever moves up, so a row's work depends only on what falls into it, and in what order.
 // The whole stream is therefore taken through one row at a time. Beside the wall there are no
 // parts, so an envelope that slides off an edge just keeps falling.
+import ./laws { in_cell, is_left_alone, is_left_by }
 import ./parts { Cell, Design, Side }
 
 pub data Position { envelope: Int, cell: Cell }
@@ -84,6 +85,17 @@ fn Fall.enter_cell(edit self, design: Design, arrival: Position) {
   claim every envelope: Int {
     @copies(envelope) == (old self).copies(envelope) + Int(envelope == arrival.envelope)
   }
+
+  // The part there obeys its law, and no other part is disturbed.
+  spec part = design.get(arrival.cell)
+  claim every earlier: List<Position> {
+    if is_left_by(old self, arrival.cell, part, earlier) {
+      @falling == old @falling + laws.leaving(part, earlier, arrival)
+        and is_left_by(self, arrival.cell, part, earlier + [arrival])
+    }
+  }
+
+  claim every cell: Cell { cell == arrival.cell or is_left_alone(old self, self, cell) }
 
   match design.get(arrival.cell) {
     none => {

@@ -1,0 +1,45 @@
+// What the parts do, as the claims in machine.stet state it. None of this is built into the game.
+//
+// The machine keeps each flap's and pocket's state. These laws have no state, and call none of its
+// code: what a part does depends only on the envelopes that reached it earlier.
+import ./machine { Fall, Position }
+import ./parts { Cell, Design, Part }
+
+pub spec fn in_cell(stream: [Position], cell: Cell) -> [Position] {
+  stream.filter(each => each.cell == cell)
+}
+
+// One row down, and some columns to the right. It wraps only so that it has a value for every
+// input. The machine would panic there, and no wall is nearly so large.
+pub spec fn moved(from: Position, columns: i8) -> Position {
+  cell = Cell { row: from.cell.row +% 1, column: from.cell.column +% Int(columns) }
+  Position { envelope: from.envelope, cell }
+}
+
+// What leaves a cell when an envelope arrives, given those that came to that cell earlier.
+pub spec fn leaving(part: Part?, earlier: [Position], arrival: Position) -> [Position] {
+  is_second_of_pair = earlier.size % 2 == 1
+  match part {
+    none => [moved(arrival, 0)]
+    some(:slide(:left)) => [moved(arrival, -1)]
+    some(:slide(:right)) => [moved(arrival, 1)]
+    some(:flap(:left)) => [moved(arrival, if is_second_of_pair { 1 } else { -1 })]
+    some(:flap(:right)) => [moved(arrival, if is_second_of_pair { -1 } else { 1 })]
+    some(:pocket) if is_second_of_pair => [moved(arrival, 0), moved(earlier[earlier.size - 1], 0)]
+    some(:pocket) => []
+  }
+}
+
+// Whether a cell is as these visitors leave it. After an odd number of them, a flap points the
+// other way, and a pocket holds the last one. Otherwise nothing is flipped or held there.
+pub spec fn is_left_by(fall: Fall, cell: Cell, part: Part?, visitors: [Position]) -> Bool {
+  is_odd = visitors.size % 2 == 1
+  fall.flipped.count_of(cell) == Int(is_odd and part is some(:flap(_)))
+    and in_cell(fall.held, cell)
+      == if is_odd and part is some(:pocket) { [visitors[visitors.size - 1]] } else { [] }
+}
+
+pub spec fn is_left_alone(before: Fall, after: Fall, cell: Cell) -> Bool {
+  after.flipped.count_of(cell) == before.flipped.count_of(cell)
+    and in_cell(after.held, cell) == in_cell(before.held, cell)
+}

@@ -30,16 +30,32 @@ pub spec fn leaving(part: Part?, earlier: [Position], arrival: Position) -> [Pos
   }
 }
 
-// Whether a cell is as these visitors leave it. After an odd number of them, a flap points the
+// Whether a cell is as these arrivals leave it. After an odd number of them, a flap points the
 // other way, and a pocket holds the last one. Otherwise nothing is flipped or held there.
-pub spec fn is_left_by(fall: Fall, cell: Cell, part: Part?, visitors: [Position]) -> Bool {
-  is_odd = visitors.size % 2 == 1
+pub spec fn is_left_by(fall: Fall, cell: Cell, part: Part?, arrivals: [Position]) -> Bool {
+  is_odd = arrivals.size % 2 == 1
   fall.flipped.count_of(cell) == Int(is_odd and part is some(:flap(_)))
     and in_cell(fall.held, cell)
-      == if is_odd and part is some(:pocket) { [visitors[visitors.size - 1]] } else { [] }
+      == if is_odd and part is some(:pocket) { [arrivals[arrivals.size - 1]] } else { [] }
 }
 
 pub spec fn is_left_alone(before: Fall, after: Fall, cell: Cell) -> Bool {
   after.flipped.count_of(cell) == before.flipped.count_of(cell)
     and in_cell(after.held, cell) == in_cell(before.held, cell)
+}
+
+// What comes out below a row, in order, when a stream falls into it.
+pub spec fn below_row(design: Design, stream: [Position]) -> [Position] {
+  last = stream.last() else return []
+  earlier = stream[..stream.size - 1]
+  below_row(design, earlier) + leaving(design.get(last.cell), in_cell(earlier, last.cell), last)
+}
+
+pub spec fn below_rows(design: Design, stream: [Position], rows: Int) -> [Position] {
+  if rows <= 0 { stream } else { below_row(design, below_rows(design, stream, rows - 1)) }
+}
+
+// The envelopes that reach a cell, in order, when a stream falls from the top of a wall.
+pub spec fn visitors(design: Design, stream: [Position], rows: Int, cell: Cell) -> [Position] {
+  if 0 <= cell.row < rows { in_cell(below_rows(design, stream, cell.row), cell) } else { [] }
 }

@@ -35,6 +35,10 @@ pub spec fn Fall.copies(self, envelope: Int) -> Int {
 pub fn from_hopper(column: Int, count: Size) -> Fall {
   claim result.falling.size == count and result.held.is_empty()
   claim every envelope: Int { result.copies(envelope) == Int(1 <= envelope <= count) }
+  claim result.flipped.is_empty()
+  claim every at, each in result.falling {
+    each.envelope == at + 1 and each.cell == Cell { row: 0, column }
+  }
 
   var falling = List<Position>()
   for dropped in 0..count {
@@ -96,6 +100,9 @@ fn Fall.enter_cell(edit self, design: Design, arrival: Position) {
   }
 
   claim every cell: Cell { cell == arrival.cell or is_left_alone(old self, self, cell) }
+  claim every each in @falling {
+    (old @falling).has(each) or each.cell.row == arrival.cell.row + 1
+  }
 
   match design.get(arrival.cell) {
     none => {
@@ -119,6 +126,23 @@ pub fn Fall.cross_row(edit self, design: Design) {
   claim @falling.size + @held.size == old @falling.size + old @held.size
   claim every envelope: Int { @copies(envelope) == (old self).copies(envelope) }
 
+  // The parts that the stream falls into obey their laws, if they start as they were fitted.
+  spec is_fresh = every each in old @falling { is_left_by(old self, each.cell, none, []) }
+  claim if is_fresh { @falling == laws.below_row(design, old @falling) }
+  claim every cell: Cell {
+    if in_cell(old @falling, cell).is_empty() {
+      is_left_alone(old self, self, cell)
+    } else if is_fresh {
+      is_left_by(self, cell, design.get(cell), in_cell(old @falling, cell))
+    }
+  }
+
+  claim every row: Int {
+    if every each in old @falling { each.cell.row == row } {
+      every each in @falling { each.cell.row == row + 1 }
+    }
+  }
+
   arrivals = replace(edit @falling, [])
   for at, arrival in arrivals {
     invariant every envelope: Int {
@@ -126,6 +150,21 @@ pub fn Fall.cross_row(edit self, design: Design) {
         == (old self).copies(envelope)
     }
 
+    invariant if is_fresh { @falling == laws.below_row(design, arrivals[..at]) }
+    invariant every cell: Cell {
+      if in_cell(arrivals[..at], cell).is_empty() {
+        is_left_alone(old self, self, cell)
+      } else if is_fresh {
+        is_left_by(self, cell, design.get(cell), in_cell(arrivals[..at], cell))
+      }
+    }
+
+    spec earlier = in_cell(arrivals[..at], arrival.cell)
+    prove if is_fresh {
+      is_left_by(self, arrival.cell, design.get(arrival.cell), earlier)
+    }
+
+    prove in_cell(arrivals[..at + 1], arrival.cell) == earlier + [arrival]
     @enter_cell(design, arrival)
   }
 }
@@ -136,8 +175,30 @@ pub fn drop(design: Design, hopper: Int, rows: Size, count: Size) -> Fall {
   claim result.falling.size + result.held.size == count
   claim every envelope: Int { result.copies(envelope) == Int(1 <= envelope <= count) }
 
+  // What comes out, and how each flap and pocket is left, is just what the laws say.
+  spec stream = from_hopper(hopper, count).falling
+  claim result.falling == laws.below_rows(design, stream, rows)
+  claim every cell: Cell {
+    is_left_by(result, cell, design.get(cell), laws.visitors(design, stream, rows, cell))
+  }
+
+  // Only a pocket holds an envelope, and never two.
+  claim every each in result.held {
+    design.get(each.cell) == :pocket and result.held.count(other => other.cell == each.cell) == 1
+  }
+
   var fall = from_hopper(hopper, count)
-  for _ in 0..rows { fall.cross_row(design) }
+  for row in 0..rows {
+    invariant fall.falling == laws.below_rows(design, stream, row)
+    invariant every each in fall.falling { each.cell.row == row }
+    invariant every cell: Cell {
+      is_left_by(fall, cell, design.get(cell), laws.visitors(design, stream, row, cell))
+    }
+
+    prove every each in fall.falling { is_left_by(fall, each.cell, none, []) }
+    prove every cell: Cell { cell.row == row or in_cell(fall.falling, cell).is_empty() }
+    fall.cross_row(design)
+  }
 
   fall
 }

@@ -18,10 +18,17 @@ pub data Wall {
 pub fn Wall.columns(self) -> Size { @sacks.size }
 
 pub fn Wall.has(self, cell: Cell) -> Bool {
+  claim result == (cell.row >= 0 and cell.row < @rows and @sacks.get(cell.column) is not none)
+
   0 <= cell.row < @rows and 0 <= cell.column < @columns()
 }
 
-pub fn Wall.sack_under(self, column: Int) -> Town? { try @sacks.get(column) }
+pub fn Wall.sack_under(self, column: Int) -> Town? {
+  // Beside the wall, there's only floor.
+  claim result == if 0 <= column < @sacks.size { @sacks[column] } else { none }
+
+  try @sacks.get(column)
+}
 
 pub data Supply { slides: Size = 0, flaps: Size = 0, pockets: Size = 0 }
 
@@ -34,6 +41,10 @@ pub fn Supply.count(self, kind: Kind) -> Size {
 }
 
 pub fn used(design: Design, kind: Kind) -> Size {
+  claim result == design.count(
+    (_, part) => (kind, part) is (:slide, :slide(_)) | (:flap, :flap(_)) | (:pocket, :pocket)
+  )
+
   design.values().count(part => part.kind() == kind)
 }
 
@@ -45,6 +56,13 @@ pub data Batch {
 } where pattern.size > 0
 
 pub fn Batch.address(self, envelope: Int) -> Town {
+  // The first envelope has the pattern's first address, and the pattern then repeats.
+  claim every at, town in @pattern {
+    every round: Size {
+      if envelope == round * @pattern.size + at + 1 { result == town }
+    }
+  }
+
   @pattern[(envelope - 1).floor_mod(@pattern.size)]
 }
 

@@ -31,7 +31,7 @@ fn place_under(wall: Wall, column: Int) -> Place {
 fn place_of(wall: Wall, fall: Fall, envelope: Int) -> Place {
   proved require fall.copies(envelope) == 1
   claim every each in fall.held {
-    if each.envelope == envelope { result is :pocket(_) }
+    if each.envelope == envelope { result == :pocket(each.cell) }
   }
 
   claim every each in fall.falling {
@@ -64,11 +64,36 @@ pub fn run(batch: Batch, design: Design, count: Size) -> Outcome {
       and ending.place == place_of(batch.wall, result.fall, at + 1)
   }
 
+  // An envelope ends in the very pocket that holds it, or in whatever it comes down on.
+  claim every each in result.fall.held {
+    result.endings.get(each.envelope - 1) is some(ending)
+      and ending.place == :pocket(each.cell)
+      and ending.verdict() == :stuck
+  }
+
+  claim every each in result.fall.falling {
+    result.endings.get(each.envelope - 1) is some(ending)
+      and match batch.wall.sack_under(each.cell.column) {
+        none => ending.place == :floor and ending.verdict() == :spilled
+        some(town) => ending.place == :sack(town)
+          and ending.verdict()
+            == if town == batch.address(each.envelope) { :delivered } else { :missorted }
+      }
+  }
+
   fall = machine.drop(design, batch.wall.hopper, batch.wall.rows, count)
   endings = List.filled_by(count, at => Ending {
     address: batch.address(at + 1),
     place: place_of(batch.wall, fall, at + 1),
   })
+
+  prove every each in fall.held { 1 <= each.envelope <= count } by {
+    prove fall.copies(each.envelope) > 0
+  }
+
+  prove every each in fall.falling { 1 <= each.envelope <= count } by {
+    prove fall.copies(each.envelope) > 0
+  }
 
   Outcome { fall, endings }
 }

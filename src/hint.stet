@@ -57,7 +57,21 @@ fn first_misplaced(design: Design, solution: Design, kind: Kind) -> Cell {
   cell
 }
 
+// Finds a part in a cell that the solution leaves empty.
+fn first_extra(design: Design, solution: Design) -> Cell {
+  proved require any cell, _ in design { not solution.has(cell) }
+
+  claim never panics
+  claim design.has(result) and not solution.has(result)
+
+  design.keys().first_where(cell => not solution.has(cell)) else never
+}
+
 pub fn choose(board: Board) -> Hint {
+  // There's always a next hint.
+  claim never panics
+  claim terminates
+
   // The wall and the supply allow what a hint says.
   claim board.puzzle.batch.allows(followed(board.design, result))
 
@@ -85,9 +99,12 @@ pub fn choose(board: Board) -> Hint {
     return :free_up(kind, cell, first_misplaced(design, solution, kind))
   }
 
-  extra = design.keys().first_where(cell => not solution.has(cell))
-    else panic("a design that has all of the solution, and no more, is at par")
-  :remove_extra(extra)
+  // The design has all of the solution. With nothing more, it would have sorted the batch at par.
+  prove if design == solution { false } by {
+    outcome.order_of_fitting_is_ignored(batch, design, solution)
+  }
+
+  :remove_extra(first_extra(design, solution))
 }
 
 pub fn Hint.advice(self) -> Text {

@@ -59,3 +59,22 @@ pub spec fn below_rows(design: Design, stream: [Position], rows: Int) -> [Positi
 pub spec fn visitors(design: Design, stream: [Position], rows: Int, cell: Cell) -> [Position] {
   if 0 <= cell.row < rows { in_cell(below_rows(design, stream, cell.row), cell) } else { [] }
 }
+
+proof fn same_below_row(a: Design, b: Design, stream: [Position]) {
+  require a == b
+
+  claim below_row(a, stream) == below_row(b, stream)
+
+  if not stream.is_empty() { same_below_row(a, b, stream[..stream.size - 1]) }
+}
+
+pub proof fn same_below_rows(a: Design, b: Design, stream: [Position], rows: Int) {
+  require a == b
+
+  claim below_rows(a, stream, rows) == below_rows(b, stream, rows)
+
+  if rows > 0 {
+    same_below_rows(a, b, stream, rows - 1)
+    same_below_row(a, b, below_rows(a, stream, rows - 1))
+  }
+}

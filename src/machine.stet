@@ -70,7 +70,8 @@ fn Fall.flip(edit self, cell: Cell, first: Side) -> Side {
   first.opposite()
 }
 
-fn Fall.enter_pocket(edit self, arrival: Position) {
+// This and its callers are inline so that `drop`'s limits can rule out an overflow in them.
+inline fn Fall.enter_pocket(edit self, arrival: Position) {
   at = @held.find_where(each => each.cell == arrival.cell) else {
     @held.push(arrival)
     @record(arrival, :caught)
@@ -84,7 +85,7 @@ fn Fall.enter_pocket(edit self, arrival: Position) {
   @record(loose, :freed_by(arrival.envelope))
 }
 
-fn Fall.enter_cell(edit self, design: Design, arrival: Position) {
+inline fn Fall.enter_cell(edit self, design: Design, arrival: Position) {
   claim @falling.size + @held.size == old @falling.size + old @held.size + 1
   claim every envelope: Int {
     @copies(envelope) == (old self).copies(envelope) + Int(envelope == arrival.envelope)
@@ -101,7 +102,9 @@ fn Fall.enter_cell(edit self, design: Design, arrival: Position) {
 
   claim every cell: Cell { cell == arrival.cell or is_left_alone(old self, self, cell) }
   claim every each in @falling {
-    (old @falling).has(each) or each.cell.row == arrival.cell.row + 1
+    (old @falling).has(each)
+      or (each.cell.row == arrival.cell.row + 1
+        and -1 <= each.cell.column - arrival.cell.column <= 1)
   }
 
   match design.get(arrival.cell) {
@@ -122,7 +125,14 @@ fn Fall.enter_cell(edit self, design: Design, arrival: Position) {
   }
 }
 
-pub fn Fall.cross_row(edit self, design: Design) {
+// A stream spreads by one column a row at most, which is why its cells can't overflow.
+spec fn is_within(stream: [Position], limit: Int) -> Bool {
+  every each in stream {
+    each.cell.row <= limit and -limit <= each.cell.column <= limit
+  }
+}
+
+pub inline fn Fall.cross_row(edit self, design: Design) {
   claim @falling.size + @held.size == old @falling.size + old @held.size
   claim every envelope: Int { @copies(envelope) == (old self).copies(envelope) }
 
@@ -141,6 +151,10 @@ pub fn Fall.cross_row(edit self, design: Design) {
     if every each in old @falling { each.cell.row == row } {
       every each in @falling { each.cell.row == row + 1 }
     }
+  }
+
+  claim every limit: Int {
+    if is_within(old @falling, limit) { is_within(@falling, limit + 1) }
   }
 
   arrivals = replace(edit @falling, [])
@@ -170,7 +184,9 @@ pub fn Fall.cross_row(edit self, design: Design) {
 }
 
 // Drops `count` envelopes from a hopper above a column, through `rows` rows.
-pub fn drop(design: Design, hopper: Int, rows: Size, count: Size) -> Fall {
+pub fn drop(design: Design, hopper: Size, rows: Size, count: Size) -> Fall {
+  claim never panics
+
   // No envelope is lost, doubled or invented.
   claim result.falling.size + result.held.size == count
   claim every envelope: Int { result.copies(envelope) == Int(1 <= envelope <= count) }
@@ -191,6 +207,7 @@ pub fn drop(design: Design, hopper: Int, rows: Size, count: Size) -> Fall {
   for row in 0..rows {
     invariant fall.falling == laws.below_rows(design, stream, row)
     invariant every each in fall.falling { each.cell.row == row }
+    invariant is_within(fall.falling, hopper + row)
     invariant every cell: Cell {
       is_left_by(fall, cell, design.get(cell), laws.visitors(design, stream, row, cell))
     }

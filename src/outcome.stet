@@ -1,5 +1,6 @@
 // Runs a batch, and only then reads the addresses to see how it went.
 import ./batch { Batch, Town, Wall }
+import ./laws
 import ./machine { Fall }
 import ./parts { Cell, Design }
 
@@ -136,4 +137,14 @@ pub proof fn no_part_can_read(a: Batch, b: Batch, design: Design, count: Size) {
   claim every at in 0..count {
     run(a, design, count).endings[at].place == run(b, design, count).endings[at].place
   }
+}
+
+// Two designs are equal if they have the same parts, whichever were fitted first.
+pub proof fn order_of_fitting_is_ignored(batch: Batch, a: Design, b: Design) {
+  require a == b
+
+  claim sorts(batch, a) == sorts(batch, b)
+
+  stream = machine.from_hopper(batch.wall.hopper, batch.size).falling
+  laws.same_below_rows(a, b, stream, batch.wall.rows)
 }

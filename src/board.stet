@@ -21,12 +21,37 @@ pub type Board {
   claim every cell, _ in @design { @puzzle.batch.wall.has(cell) }
   claim every kind: Kind { used(@design, kind) <= @puzzle.batch.supply.count(kind) }
   claim every design in @earlier { @puzzle.batch.allows(design) }
-  claim if @best is some(best) { outcome.sorts(@puzzle.batch, best) }
+  claim if @best is some(best) {
+    @puzzle.batch.allows(best) and outcome.sorts(@puzzle.batch, best)
+  }
+  // Only a run changes the best design, and nothing changes the puzzle.
+  claim every method except [submit] { identical(@best, old @best) }
+  claim every method { identical(@puzzle, old @puzzle) }
 
-pub fn Board.new(take puzzle: Puzzle) -> Board { Board { puzzle } }
+pub fn Board.new(take puzzle: Puzzle) -> Board {
+  claim result.design.is_empty() and result.best is none and result.earlier.is_empty()
+
+  Board { puzzle }
+}
+
+// A change to the wall is one step for `undo`, and there's no step if the wall is as it was.
+spec fn Board.is_one_step_from(self, before: Board) -> Bool {
+  if @design == before.design {
+    identical(self, before)
+  } else {
+    identical(@earlier, before.earlier + [before.design])
+  }
+}
 
 fn refusal(batch: Batch, design: Design) -> Refusal? {
   claim (result is none) == batch.allows(design)
+
+  // The reason that's given is true.
+  claim match result {
+    some(:off_the_wall(cell)) => design.has(cell) and not batch.wall.has(cell)
+    some(:too_many(kind)) => used(design, kind) > batch.supply.count(kind)
+    else => result is none
+  }
 
   for cell, _ in design {
     if not batch.wall.has(cell) { return :off_the_wall(cell) }
@@ -43,21 +68,48 @@ fn refusal(batch: Batch, design: Design) -> Refusal? {
 pub fn Board.rebuild(edit self, design: Design) {
   claim succeeds == @puzzle.batch.allows(design)
   claim if succeeds { @design == design } else { identical(self, old self) }
+  claim @is_one_step_from(old self)
 
   if refusal(@puzzle.batch, design) is some(reason) { fail reason }
   if design != @design { @earlier.push(replace(edit @design, design)) }
 }
 
+fn overlaid(take design: Design, fittings: Design) -> Design {
+  claim every cell: Cell {
+    result.get(cell) == (fittings.get(cell) else (old design).get(cell))
+  }
+
+  for cell, part in fittings { design[cell] = part }
+  design
+}
+
 // Fits all of the parts, or none of them. A part that's in the way goes back to the supply.
 pub fn Board.fit(edit self, fittings: Design) {
-  var design = copy @design
-  for cell, part in fittings { design[cell] = part }
-  @rebuild(design)
+  spec wanted = overlaid(old @design, fittings)
+  claim succeeds == @puzzle.batch.allows(wanted)
+  claim if succeeds { @design == wanted } else { identical(self, old self) }
+  claim @is_one_step_from(old self)
+
+  @rebuild(overlaid(@design, fittings))
 }
 
 pub fn Board.remove(edit self, cells: [Cell]) {
+  // It's only refused if a cell is empty. Otherwise just those parts come down.
+  claim succeeds == every cell in cells { (old @design).has(cell) }
+  claim if succeeds {
+    every cell: Cell {
+      @design.get(cell) == if cells.has(cell) { none } else { (old @design).get(cell) }
+    }
+  } else {
+    identical(self, old self)
+  }
+
+  claim @is_one_step_from(old self)
+
   var design = copy @design
   for cell in cells {
+    invariant @puzzle.batch.allows(design)
+
     if not @design.has(cell) { fail Refusal.empty_cell(cell) }
     _ = design.swap_remove(cell)
   }
@@ -65,13 +117,27 @@ pub fn Board.remove(edit self, cells: [Cell]) {
   @rebuild(design)
 }
 
-pub fn Board.undo(edit self) { @design = @earlier.pop() else fail Refusal.nothing_to_undo }
+pub fn Board.undo(edit self) {
+  // It takes back the latest step, if there is one.
+  claim fails == (old @earlier).is_empty()
+  claim if succeeds {
+    identical(@earlier + [@design], old @earlier)
+  } else {
+    identical(self, old self)
+  }
+
+  @design = @earlier.pop() else fail Refusal.nothing_to_undo
+}
 
 // Runs the batch. If that sorts it, this returns the score, and keeps the design if it's the best.
 pub fn Board.submit(edit self) -> Size? {
   claim result == if outcome.sorts(@puzzle.batch, @design) { some(@design.size) } else { none }
   claim if result is some(score) { @best is some(best) and best.size <= score }
   claim if old @best is some(before) { @best is some(best) and best.size <= before.size }
+
+  // A new best is the very design that was run, and a run changes nothing else.
+  claim identical(@best, old @best) or (result is not none and @best == @design)
+  claim identical(@design, old @design) and identical(@earlier, old @earlier)
 
   if not outcome.sorts(@puzzle.batch, @design) { return none }
   is_beaten = @best is some(best) and best.size < @design.size

@@ -33,7 +33,31 @@ fn Game.introduction(self) -> Text {
   picture.introduction(board.puzzle, board.design)
 }
 
+spec fn builds(order: Command) -> Bool { order is :fit(_) | :remove(_) | :clear | :undo | :best }
+
 pub fn Game.respond(edit self, order: Command) -> Text {
+  // Each batch keeps its own work, and only `run` changes a best score, never for the worse.
+  claim @boards.size >= old @boards.size
+  claim every at, before in old @boards {
+    identical(@boards[at], before) or (at == old @current and (order is :run or builds(order)))
+  }
+
+  claim every at, before in old @boards {
+    if order is :run {
+      identical(@boards[at].design, before.design)
+    } else {
+      identical(@boards[at].best, before.best)
+    }
+  }
+
+  claim every at, before in old @boards {
+    if before.best is some(was) { @boards[at].best is some(best) and best.size <= was.size }
+  }
+
+  claim every board in @boards[old @boards.size..] {
+    board.design.is_empty() and board.best is none
+  }
+
   @carry_out(order) catch refusal { explain(refusal, @boards[@current].puzzle.batch) }
 }
 

@@ -1,3 +1,4 @@
+import ./exhaustive { can_sort }
 import ./solver
 
 test "each par is the fewest parts that can sort its batch" {
@@ -11,4 +12,11 @@ test "a puzzle needs a solution that sorts, and that fits the wall and the suppl
   first = puzzles[0]
   wrong = each("", "c1/", "c1/ b2/ z9/", "c1/ b2/ e1U")
   expect Puzzle.checked("", "", first.batch, design_of(wrong)) is none
+}
+
+test "no design at all beats a par" {
+  set_time_limit(120s)
+  puzzle = puzzles[each(0..puzzles.size)]
+  expect can_sort(puzzle.batch, puzzle.par())
+  expect not can_sort(puzzle.batch, puzzle.par() - 1)
 }

@@ -1,4 +1,5 @@
 import ./batch { Supply, pattern_of, wall_of }
+import ./exhaustive { can_sort }
 import ./outcome
 
 test "a batch that can't be sorted has no design" {
@@ -9,6 +10,19 @@ test "a batch that can't be sorted has no design" {
     size: 4,
     supply: Supply { slides: 4, flaps },
   }) is none
+}
+
+// Returns the solver's answer, once the exhaustive search has agreed with it.
+fn checked_answer(batch: Batch) -> Design? {
+  best = smallest_design(batch) else {
+    expect not can_sort(batch, Int.max_value())
+    return none
+  }
+
+  expect batch.allows(best) and outcome.sorts(batch, best)
+  expect can_sort(batch, best.size)
+  expect best.is_empty() or not can_sort(batch, best.size - 1)
+  best
 }
 
 // Runs every allowed design that adds to `design` from cell number `from` on, with no shortcuts.
@@ -49,8 +63,6 @@ test "on small walls, the solver agrees with trying every design" {
   towns = pattern_of("PMT")
   for digits in 0..81 {
     batch = Batch { ..small, pattern: List.filled_by(4, at => towns[digits / 3.pow(at) % 3]) }
-    found = smallest_design(batch)
-    expect found?.size == fewest.get(batch.pattern)
-    if found is some(best) { expect batch.allows(best) and outcome.sorts(batch, best) }
+    expect checked_answer(batch)?.size == fewest.get(batch.pattern)
   }
 }

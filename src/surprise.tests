@@ -1,3 +1,4 @@
+import ./exhaustive { can_sort }
 import ./outcome
 
 test "seeds deal varied batches that can be sorted" {
@@ -17,3 +18,11 @@ expect invent(7) == invent(7)
 
 // This seed once used a slide beside the wall to bring an envelope back.
 expect invent(455).par() >= 5
+
+test "no design at all beats a surprise's par" (seed: Int) {
+  set_time_limit(120s)
+  dealt = invent(seed)
+  expect dealt.batch.size == 16 and 5 <= dealt.par() <= 8
+  expect can_sort(dealt.batch, dealt.par())
+  expect not can_sort(dealt.batch, dealt.par() - 1)
+}

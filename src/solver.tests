@@ -1,4 +1,5 @@
-import ./batch { Supply, pattern_of, wall_of }
+import random { Rng }
+import ./batch { Supply, Wall, pattern_of, wall_of }
 import ./exhaustive { can_sort }
 import ./outcome
 
@@ -65,4 +66,74 @@ test "on small walls, the solver agrees with trying every design" {
     batch = Batch { ..small, pattern: List.filled_by(4, at => towns[digits / 3.pow(at) % 3]) }
     expect checked_answer(batch)?.size == fewest.get(batch.pattern)
   }
+}
+
+// Builds a machine of nine parts at most on the game's largest wall, and addresses 16 envelopes to
+// wherever it puts them. The supply is just that machine's parts, two or more of them pockets.
+fn full_size_batch(edit rng: Rng) -> Batch? {
+  hopper = 1 + rng.below(5)
+  var design = Design(), fall = machine.from_hopper(hopper, 16)
+  for _ in 0..7 {
+    for cell in machine.busy_cells(fall.falling) {
+      if design.size < 9 and rng.chance(0.7) {
+        design[cell] = parts.all_parts[rng.below(parts.all_parts.size)]
+      }
+    }
+
+    fall.cross_row(design)
+    if fall.falling.any(each => not 0 <= each.cell.column < 7) { return none }
+  }
+
+  if not fall.held.is_empty() or used(design, :pocket) < 2 { return none }
+  landings = fall.falling.sorted_by(each => each.envelope).map(each => each.cell.column)
+  var towns = pattern_of("MPST"), sacks = List<Town?>.filled(7, none)
+  for column in landings {
+    if sacks[column] is none { sacks[column] = try towns.pop() }
+  }
+
+  Batch {
+    wall: Wall { rows: 7, hopper, sacks },
+    pattern: landings.filter_map(column => sacks[column]),
+    size: 16,
+    supply: Supply {
+      slides: used(design, :slide),
+      flaps: used(design, :flap),
+      pockets: used(design, :pocket),
+    },
+  }
+}
+
+test "at full size, the solver agrees with the exhaustive search" (seed: Int) {
+  set_time_limit(120s)
+  var rng = random.new(seed)
+  loop {
+    batch = full_size_batch(edit rng) else continue
+    best = checked_answer(batch) else panic("the machine that made a batch sorts it")
+
+    // With one part fewer of some kind, it takes another design, or there's none.
+    for supply in [
+      Supply { ..batch.supply, slides: max(used(best, :slide) - 1, 0) },
+      Supply { ..batch.supply, flaps: max(used(best, :flap) - 1, 0) },
+      Supply { ..batch.supply, pockets: max(used(best, :pocket) - 1, 0) },
+    ] {
+      _ = checked_answer(Batch { ..batch, supply })
+    }
+
+    return
+  }
+}
+
+// Few random batches need more than one of their pockets, so here are some that do.
+test "the solver agrees with the exhaustive search where two pockets are needed" {
+  (wall, pattern, supply, par) = each(
+    (wall_of(7, 'c', ".TS.P.."), "TSTPTPSSTPTSTSPP", Supply { slides: 1, flaps: 4, pockets: 4 }, 7),
+    (wall_of(7, 'c', "P.T.M.S"), "TSPMPTTPPMTMTTPT", Supply { slides: 0, flaps: 7, pockets: 2 }, 9),
+    (wall_of(7, 'e', "..PTSM."), "TSPPMSSP", Supply { slides: 3, flaps: 4, pockets: 2 }, 9),
+    (wall_of(7, 'e', "....T.S"), "TTSTTTSS", Supply { slides: 3, flaps: 3, pockets: 3 }, 8),
+    (wall_of(7, 'd', ".S.PT.."), "TTSPPTSP", Supply { slides: 4, flaps: 3, pockets: 2 }, 7),
+  )
+
+  batch = Batch { wall, pattern: pattern_of(pattern), size: 16, supply }
+  expect checked_answer(batch)?.size == par
+  expect checked_answer(Batch { ..batch, supply: Supply { ..supply, pockets: 1 } }) is none
 }

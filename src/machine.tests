@@ -1,3 +1,4 @@
+import ./model { Model }
 import ./parts { Part, design_of }
 
 // Returns each envelope that leaves the bottom, with its column. The hopper is above column c.
@@ -20,44 +21,7 @@ test "an odd envelope stays in its pocket" {
   expect fall.held == [Position { envelope: 3, cell: Cell { row: 1, column: 2 } }]
 }
 
-// A model that follows one envelope at a time, as someone in front of the wall would.
-type Model {
-  design: Design,
-  pockets: Map<Cell, Int> = Map(),
-  landed: List<(Int, Int)> = [],
-  visits: Set<(Int, Cell)> = Set(),
-}
-
 const model_rows = 6
-
-fn Model.follow(edit self, envelope: Int, row: Int, column: Int) {
-  if row == model_rows {
-    @landed.push((envelope, column))
-    return
-  }
-
-  cell = Cell { row, column }
-  @visits.add((envelope, cell))
-  match @design.get(cell) {
-    none => @follow(envelope, row + 1, column)
-    some(:slide(:left)) => @follow(envelope, row + 1, column - 1)
-    some(:slide(:right)) => @follow(envelope, row + 1, column + 1)
-    some(:flap(:left)) => {
-      @design[cell] = :flap(:right)
-      @follow(envelope, row + 1, column - 1)
-    }
-    some(:flap(:right)) => {
-      @design[cell] = :flap(:left)
-      @follow(envelope, row + 1, column + 1)
-    }
-    some(:pocket) => if @pockets.swap_remove(cell) is some(held) {
-      @follow(envelope, row + 1, column)
-      @follow(held, row + 1, column)
-    } else {
-      @pockets[cell] = envelope
-    }
-  }
-}
 
 type Count = Int where 0 <= it <= 40
 
@@ -67,13 +31,11 @@ test "the machine agrees with a model" (cells: [Part?; 30], count: Count) {
     if cell is some(part) { design[Cell { row: at / 5, column: at % 5 }] = part }
   }
 
-  var model = Model { design }
-  for envelope in 1..=count { model.follow(envelope, 0, 2) }
-
+  model = Model.after(design, 2, model_rows, count)
   fall = drop(design, 2, model_rows, count)
   expect fall.falling.map(each => (each.envelope, each.cell.column)) == model.landed
   expect Map.of(fall.held, each => (each.cell, each.envelope)) == model.pockets
-  expect Set.of(fall.passages.map(each => (each.envelope, each.cell))) == model.visits
+  expect fall.passages == model.passages.sorted_by(each => each.cell.row)
   for cell, part in design {
     expect fall.flipped.has(cell) == (model.design.get(cell) != part)
   }

@@ -1,5 +1,6 @@
 import ./campaign
-import ./parts { design_of }
+import ./expected
+import ./parts { Part, design_of }
 
 const two_by_two = campaign.puzzles[5].batch
 const solved = design_of(`c1< b2U d2/ b3\ c4<`)
@@ -61,3 +62,29 @@ expect pause_after(two_by_two, solved, 2) == """
 
   Of 2: 1 sorted, 0 in a wrong sack, 1 in a pocket (U), 0 on the floor (_).
   """
+
+type Level = Int where 0 <= it < 12
+
+test "every trace and pause agrees with the model" (level: Level, cells: [Part?; 49]) {
+  set_time_limit(120s)
+  batch = campaign.puzzles[level].batch
+  columns = batch.wall.columns()
+  wall = List.filled_by(batch.wall.rows * columns, at => Cell {
+    row: at / columns,
+    column: at % columns,
+  })
+
+  var design = Design()
+  for at, cell in wall {
+    if cells[at] is some(part) { design[cell] = part }
+  }
+
+  for envelope in 1..=batch.size {
+    expect follow(batch, design, envelope) == expected.envelope_trace(batch, design, envelope)
+    expect pause_after(batch, design, envelope) == expected.pause(batch, design, envelope)
+  }
+
+  for cell in wall {
+    expect watch(batch, design, cell) == expected.cell_trace(batch, design, cell)
+  }
+}

@@ -137,3 +137,27 @@ test "the solver agrees with the exhaustive search where two pockets are needed"
   expect checked_answer(batch)?.size == par
   expect checked_answer(Batch { ..batch, supply: Supply { ..supply, pockets: 1 } }) is none
 }
+
+test "a design may need every row of the wall" {
+  (rows, par) = each((6, none), (7, some(7)))
+  batch = Batch {
+    wall: wall_of(rows, 'a', ".......P"),
+    pattern: [:paris],
+    size: 16,
+    supply: Supply { slides: 7 },
+  }
+
+  expect checked_answer(batch)?.size == par
+}
+
+// A flap can do a slide's job where only one envelope passes, but it may be needed further down.
+test "the solver agrees with the exhaustive search on a few envelopes and a tight supply" {
+  set_time_limit(120s)
+  wall = wall_of(6, each('b', 'c', 'd'), "P.M..T")
+  supply = Supply { slides: each(0..=4), flaps: each(1..=3) }
+  towns = pattern_of("PMT")
+  for digits in 0..27 {
+    pattern = List.filled_by(3, at => towns[digits / 3.pow(at) % 3])
+    _ = checked_answer(Batch { wall, pattern, size: 3, supply })
+  }
+}

@@ -26,6 +26,8 @@ None.
 - A trace draws the flaps on its path as that envelope found them, and the others as they were fitted.
 - A part that's fitted over another sends that one back to the supply. A line that fits or removes
   several parts is done whole or not at all, and is one step for `undo`.
+- `clear` and `best` are each one step for `undo` too. A line that leaves the wall as it was isn't one.
+- Of two designs with the same best score, `best` puts back the one that was run last.
 - A part counts toward the score even if no envelope touches it. Hints and runs cost nothing.
 - A hint changes nothing. It names the first part of one design at par that I lack, from the top row
   down and from left to right. If I have none of that kind to spare, and it wouldn't replace one, it

@@ -135,8 +135,9 @@ pub fn Board.submit(edit self) -> Size? {
   claim if result is some(score) { @best is some(best) and best.size <= score }
   claim if old @best is some(before) { @best is some(best) and best.size <= before.size }
 
-  // A new best is the very design that was run, and a run changes nothing else.
+  // A new best is the very design that was run, which wins a tie. A run changes nothing else.
   claim identical(@best, old @best) or (result is not none and @best == @design)
+  claim if result is some(score) and @best?.size == score { @best == @design }
   claim identical(@design, old @design) and identical(@earlier, old @earlier)
 
   if not outcome.sorts(@puzzle.batch, @design) { return none }

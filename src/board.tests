@@ -46,3 +46,11 @@ test "every part counts, and the best design is kept" {
     expect board.best?.size == best
   }
 }
+
+test "of two designs with the same score, the one that was run last is the best" {
+  var board = sample()
+  for design in [`c1> d2\`, `c1> d3\`] {
+    board.rebuild(design_of(design))
+    expect board.submit() == 2 and board.best == design_of(design)
+  }
+}

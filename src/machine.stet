@@ -173,12 +173,6 @@ pub inline fn Fall.cross_row(edit self, design: Design) {
       }
     }
 
-    spec earlier = in_cell(arrivals[..at], arrival.cell)
-    prove if is_fresh {
-      is_left_by(self, arrival.cell, design.get(arrival.cell), earlier)
-    }
-
-    prove in_cell(arrivals[..at + 1], arrival.cell) == earlier + [arrival]
     @enter_cell(design, arrival)
   }
 }
@@ -212,7 +206,6 @@ pub fn drop(design: Design, hopper: Size, rows: Size, count: Size) -> Fall {
       is_left_by(fall, cell, design.get(cell), laws.visitors(design, stream, row, cell))
     }
 
-    prove every each in fall.falling { is_left_by(fall, each.cell, none, []) }
     prove every cell: Cell { cell.row == row or in_cell(fall.falling, cell).is_empty() }
     fall.cross_row(design)
   }

@@ -48,7 +48,8 @@ test "the end of the input ends a sitting" with scenarios {
   expect replies("undo") == "There's nothing to undo."
 }
 
-const surprises = [1, 2, 3].map(seed => (seed, surprise.invent(seed)))
+// These seeds have a par of 5, so they're quick to deal as the tests are built.
+const surprises = [2, 3, 5].map(seed => (seed, surprise.invent(seed)))
 
 // It's often under the hopper or next to that, and sometimes off the wall.
 fn random_cell(edit rng: Rng, desk: Desk) -> Cell {

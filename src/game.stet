@@ -58,6 +58,13 @@ pub fn Game.respond(edit self, order: Command) -> Text {
     board.design.is_empty() and board.best is none
   }
 
+  // A run that sorts the batch always counts.
+  claim every at, before in old @boards {
+    if at == old @current and order is :run and outcome.sorts(before.puzzle.batch, before.design) {
+      @boards[at].best is some(best) and best.size <= before.design.size
+    }
+  }
+
   @carry_out(order) catch refusal { explain(refusal, @boards[@current].puzzle.batch) }
 }
 

@@ -142,3 +142,11 @@ test "a surprise joins the list once, and keeps its design" {
   expect reply("surprise 3\nsurprise 4\nsurprise 3\nquit").contains("0 of 14 batches")
   expect reply("surprise 3\na1/\nplay 1\nsurprise 3") == reply("surprise 3\na1/\nplay 13")
 }
+
+test "a surprise with no seed is a new batch, even if it draws a seed that has been dealt" {
+  var game = Game()
+  _ = game.enter("surprise 2\na1/\nsurprise 3\na1/")
+  Random.below.answer_next(each(2, 3))
+  expect game.enter("surprise").contains("Fitted: 0")
+  expect game.standing() == "You've sorted 0 of 15 batches, 0 at par."
+}

@@ -58,6 +58,16 @@ pub fn Game.respond(edit self, order: Command) -> Text {
     board.design.is_empty() and board.best is none
   }
 
+  // A surprise with no seed is always a new batch, which joins the end of the list.
+  claim if order is :surprise(none) {
+    @boards.size == old @boards.size + 1 and @current == old @boards.size
+  }
+
+  // No batch is listed twice.
+  claim every board in @boards[old @boards.size..] {
+    every before in old @boards { before.puzzle.title != board.puzzle.title }
+  }
+
   // A run that sorts the batch always counts.
   claim every at, before in old @boards {
     if at == old @current and order is :run and outcome.sorts(before.puzzle.batch, before.design) {

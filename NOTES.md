@@ -34,6 +34,7 @@ None.
   tells me to remove the first of that kind, in the same order, that stands where that design has
   none of that kind, whichever way either points.
 - Batches can be played in any order, and each keeps its own wall, undo steps and best score.
-- A surprise has 16 envelopes and a par of 5 to 8, and joins the end of the list of batches.
+- A surprise has 16 envelopes and a par of 5 to 8, and joins the end of the list of batches. Naming a
+  seed that has been dealt goes back to its batch. `surprise` alone always takes a seed that hasn't.
 - A mistyped line gets advice on standard output, and the game goes on. `quit` or the end of the
   input exits with 0. A wrong argument, or input that can't be read, exits with 2.

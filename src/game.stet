@@ -95,7 +95,7 @@ fn Game.carry_out(edit self, order: Command) -> Text {
     :batches => return @scorecard()
     :play(number) => return @play(number)
     :next => return @play(@current + 2)
-    :surprise(seed) => return @deal(seed else Random.below(100_000))
+    :surprise(seed) => return @deal(seed else @unused_seed())
     :help => return command.help
     :quit => return @standing()
   }
@@ -147,12 +147,21 @@ fn Game.play(edit self, number: Int) -> Text {
   @introduction()
 }
 
+fn Game.find_surprise(self, seed: Int) -> Size? {
+  title = surprise.title(seed)
+  @boards.find_where(board => board.puzzle.title == title)
+}
+
+// It counts on from a seed that's taken, since drawing again could go on for ever.
+fn Game.unused_seed(self) -> Int {
+  var seed = Random.below(100_000)
+  while @find_surprise(seed) is not none { seed += 1 }
+  seed
+}
+
 // Goes to a seed's batch, which joins the end of the list if it's new.
 fn Game.deal(edit self, seed: Int) -> Text {
-  if @boards.find_where(board => board.puzzle.title == surprise.title(seed)) is some(at) {
-    return @play(at + 1)
-  }
-
+  if @find_surprise(seed) is some(at) { return @play(at + 1) }
   @boards.push(Board(surprise.invent(seed)))
   @play(@boards.size)
 }

@@ -83,10 +83,14 @@ fn overlaid(take design: Design, fittings: Design) -> Design {
   design
 }
 
+pub spec fn Board.can_fit(self, fittings: Design) -> Bool {
+  @puzzle.batch.allows(overlaid(@design, fittings))
+}
+
 // Fits all of the parts, or none of them. A part that's in the way goes back to the supply.
 pub fn Board.fit(edit self, fittings: Design) {
   spec wanted = overlaid(old @design, fittings)
-  claim succeeds == @puzzle.batch.allows(wanted)
+  claim succeeds == (old self).can_fit(fittings)
   claim if succeeds { @design == wanted } else { identical(self, old self) }
   claim @is_one_step_from(old self)
 
@@ -117,14 +121,16 @@ pub fn Board.remove(edit self, cells: [Cell]) {
   @rebuild(design)
 }
 
+pub spec fn Board.can_undo(self) -> Bool { not @earlier.is_empty() }
+
+pub spec fn Board.is_one_step_back_from(self, before: Board) -> Bool {
+  identical(@earlier + [@design], before.earlier)
+}
+
 pub fn Board.undo(edit self) {
   // It takes back the latest step, if there is one.
-  claim fails == (old @earlier).is_empty()
-  claim if succeeds {
-    identical(@earlier + [@design], old @earlier)
-  } else {
-    identical(self, old self)
-  }
+  claim succeeds == (old self).can_undo()
+  claim if succeeds { @is_one_step_back_from(old self) } else { identical(self, old self) }
 
   @design = @earlier.pop() else fail Refusal.nothing_to_undo
 }

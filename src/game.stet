@@ -13,6 +13,7 @@ import ./surprise
 import ./tracing
 
 pub type Game { boards: List<Board>, current: Size = 0 }
+  claim @current < @boards.size
 
 pub fn Game.new() -> Game {
   Game { boards: campaign.puzzles.map(puzzle => Board(puzzle)) }
@@ -34,6 +35,30 @@ fn Game.introduction(self) -> Text {
 }
 
 spec fn builds(order: Command) -> Bool { order is :fit(_) | :remove(_) | :clear | :undo | :best }
+
+spec fn is_refused(order: Command, board: Board) -> Bool {
+  match order {
+    :fit(fittings) => not board.can_fit(fittings)
+    :remove(cells) => any cell in cells { not board.design.has(cell) }
+    :undo => not board.can_undo()
+    else => false
+  }
+}
+
+spec fn is_built_as_told(order: Command, before: Board, after: Board) -> Bool {
+  match order {
+    :fit(fittings) => every cell: Cell {
+      after.design.get(cell) == (fittings.get(cell) else before.design.get(cell))
+    }
+    :remove(cells) => every cell: Cell {
+      after.design.get(cell) == if cells.has(cell) { none } else { before.design.get(cell) }
+    }
+    :clear => after.design.is_empty()
+    :undo => after.is_one_step_back_from(before)
+    :best => after.design == (before.best else before.design)
+    else => after.design == before.design
+  }
+}
 
 pub fn Game.respond(edit self, order: Command) -> Text {
   // Each batch keeps its own work, and only `run` changes a best score, never for the worse.
@@ -57,6 +82,27 @@ pub fn Game.respond(edit self, order: Command) -> Text {
   claim every board in @boards[old @boards.size..] {
     board.design.is_empty() and board.best is none
   }
+
+  // A command makes the change that it names to the wall, or none if it has to be refused.
+  claim every at, before in old @boards {
+    if at != old @current or is_refused(order, before) {
+      identical(@boards[at], before)
+    } else {
+      is_built_as_told(order, before, @boards[at]) and identical(@boards[at].puzzle, before.puzzle)
+    }
+  }
+
+  // The player only goes to another batch by asking to, and then to the one that was asked for.
+  claim match order {
+    :play(number) => @current == if 1 <= number <= @boards.size { number - 1 } else { old @current }
+    :next => @current == min(old @current + 1, @boards.size - 1)
+    :surprise(seed) => if seed is some(named) {
+      @boards[@current].puzzle.title == surprise.title(named)
+    }
+    else => @current == old @current
+  }
+
+  claim order is :surprise(_) or @boards.size == old @boards.size
 
   // A surprise with no seed is always a new batch, which joins the end of the list.
   claim if order is :surprise(none) {

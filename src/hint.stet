@@ -30,6 +30,21 @@ spec fn distance(design: Design, solution: Design) -> Int {
   design.size + solution.size - 2 * design.count((cell, part) => solution.get(cell) == part)
 }
 
+spec fn is_truthful(hint: Hint, board: Board) -> Bool {
+  solution = board.puzzle.solution
+  match hint {
+    :run => outcome.sorts(board.puzzle.batch, board.design)
+    :fit(cell, part) => solution.get(cell) == part
+    :free_up(kind, needed_at, misplaced) => solution.get(needed_at)?.kind() == kind
+      and board.design.get(needed_at)?.kind() != kind
+      and used(board.design, kind) == board.puzzle.batch.supply.count(kind)
+      and board.design.get(misplaced)?.kind() == kind
+      and solution.get(misplaced)?.kind() != kind
+    :remove_extra(extra) => not solution.has(extra)
+      and every cell, part in solution { board.design.get(cell) == part }
+  }
+}
+
 fn kind_at(design: Design, cell: Cell) -> Kind? { design.get(cell)?.kind() }
 
 // Finds the first part of a kind that stands where the solution has none of that kind.
@@ -81,6 +96,9 @@ pub fn choose(board: Board) -> Hint {
       < distance(board.design, board.puzzle.solution)
   claim (result is :run)
     == (board.design.size == board.puzzle.par() and outcome.sorts(board.puzzle.batch, board.design))
+
+  // The reason that a hint gives is true.
+  claim is_truthful(result, board)
 
   batch = board.puzzle.batch
   design = board.design

@@ -150,3 +150,17 @@ test "a surprise with no seed is a new batch, even if it draws a seed that has b
   expect game.enter("surprise").contains("Fitted: 0")
   expect game.standing() == "You've sorted 0 of 15 batches, 0 at par."
 }
+
+test "a number far out of range is refused" {
+  number = each(Int.min_value(), -1, 1 << 56, Int.max_value())
+  expect reply("trace {number}") == "The envelopes go from 1 to 4."
+  expect reply("drop {number}") == "The envelopes go from 1 to 4."
+  expect reply("play {number}") == "The batches go from 1 to 12. `surprise` makes up another."
+}
+
+test "the farthest cells that can be typed are refused by name" {
+  cell = each("a0", "z1", "z0", "a{1 << 56}", "z{1 << 56}")
+  off_the_wall = "There's no {cell}. This wall goes from a1 to e3."
+  expect reply("{cell}/") == off_the_wall and reply("trace {cell}") == off_the_wall
+  expect reply("remove {cell}") == "There's no part at {cell}."
+}

@@ -1,7 +1,13 @@
 # Notes
 
 ## Open questions
-None.
+- **Which part should "You have all that you need, and more" name?** Today that depends on the order
+  in which parts were fitted and removed, so one wall can get two hints: in batch 1, `c1/ b2/ e3/ a1/`
+  gets "remove e3", and `c1/ b2/ a1/ e3/` gets "remove a1". Both lead to par. It could name the
+  highest and then the leftmost, as other hints do, but the owner asked that it stay word for word.
+- **Is an envelope astray while it waits in a pocket?** Today `drop` marks it so, as `run` would, even
+  on a wall that sorts the batch: try `drop 2` on README.md's design for batch 6. It could mark only
+  those in a wrong sack or on the floor.
 
 ## Rules that must always hold
 1. No envelope is lost or doubled. Each ends in one sack, in one pocket or on the floor, and the
@@ -26,6 +32,7 @@ None.
 - A trace draws the flaps on its path as that envelope found them, and the others as they were fitted.
 - A part that's fitted over another sends that one back to the supply. A line that fits or removes
   several parts is done whole or not at all, and is one step for `undo`.
+- If a line names a cell twice, only the last part for it is fitted, and it's removed only once.
 - `clear` and `best` are each one step for `undo` too. A line that leaves the wall as it was isn't one.
 - Of two designs with the same best score, `best` puts back the one that was run last.
 - A part counts toward the score even if no envelope touches it. Hints and runs cost nothing.
@@ -38,3 +45,5 @@ None.
   seed that has been dealt goes back to its batch. `surprise` alone always takes a seed that hasn't.
 - A mistyped line gets advice on standard output, and the game goes on. `quit` or the end of the
   input exits with 0. A wrong argument, or input that can't be read, exits with 2.
+- A closed pipe ends the game quietly, with 141. If other output is lost, as on a full disk, the game
+  goes on, and at its end says so and exits with 101.

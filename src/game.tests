@@ -33,6 +33,24 @@ expect reply("drop 0") == "The envelopes go from 1 to 4."
 expect reply("trace a4") == "There's no a4. This wall goes from a1 to e3."
 expect reply("run\nquit") == "You've sorted 0 of 12 batches, 0 at par."
 
+test "an envelope in a pocket is only astray once the whole batch has dropped" {
+  (lines, last_rows) = each(
+    ("play 6\nc1< b2U d2/ b3\\ c4<\ndrop 1", "Ended     U"),
+    ("play 6\nc1< b2U d2/ b3\\ c4<\ndrop 2", "Ended     U  P"),
+    ("play 6\nc1< b2U d2/ b3\\ c4<\ndrop 3", "Ended     P  P  M"),
+    ("play 6\nc1< b2U d2/ b3\\ c4<\ndrop 8", "Ended     P  P  M  M  P  P  M  M"),
+    ("play 6\nc1< b2U\ndrop 2", "Ended     U  M\nAstray       x"),
+    ("play 6\nc1< b2/ d2U\ndrop 2", "Ended     _  U\nAstray    x"),
+
+    // Nothing will knock 5 loose.
+    ("play 9\nd1< c2U\ndrop 5", "Ended     _  _  _  _  U\nAstray    x  x  x  x"),
+    ("play 9\nd1< c2U\ndrop 6", "Ended     _  _  _  _  U  _\nAstray    x  x  x  x  x  x"),
+    ("play 9\nd1< c2U\nrun", "Ended     _  _  _  _  U  _\nAstray    x  x  x  x  x  x"),
+  )
+
+  expect reply(lines).contains("\n{last_rows}\n\nOf ")
+}
+
 test "the scorecard shows the best score" {
   lines = reply("c1/ b2/ e3/\nrun\nbatches").lines().map(line => line.words().list().join(" "))
   expect lines[1] == "> 1 Save the Date 2 3" and lines[2] == "2 Both Families 2 -"

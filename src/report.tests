@@ -5,7 +5,7 @@ expect endings(outcome.run(campaign.puzzles[2].batch, design_of(`d1> c2< e2< f3\
   Envelope  1  2  3  4  5
   For       M  P  T  M  M
   Ended     M  P  _  M  U
-  Astray          x     x
+  Astray          x
 
   Of 5: 3 sorted, 0 in a wrong sack, 1 in a pocket (U), 1 on the floor (_).
   """

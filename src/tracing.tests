@@ -58,7 +58,6 @@ expect pause_after(two_by_two, solved, 2) == """
   Envelope  1  2
   For       P  P
   Ended     U  P
-  Astray    x
 
   Of 2: 1 sorted, 0 in a wrong sack, 1 in a pocket (U), 0 on the floor (_).
   """

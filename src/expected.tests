@@ -98,12 +98,13 @@ pub fn endings(batch: Batch, design: Design, count: Int) -> Text {
     }
 
     totals[total] += 1
-    astray = if total == 0 { "" } else { "x" }
+    is_waiting = total == 2 and count < batch.size
+    astray = if total == 0 or is_waiting { "" } else { "x" }
     columns.push(["{envelope}", address(batch, envelope).initial, mark, astray])
   }
 
   labels = ["Envelope", "For", "Ended", "Astray"]
-  ledger(labels[..if totals[0] == count { 3 } else { 4 }], columns)
+  ledger(labels[..if columns.any(column => column.has("x")) { 4 } else { 3 }], columns)
     + "\n\nOf {count}: {totals[0]} sorted, {totals[1]} in a wrong sack, "
     + "{totals[2]} in a pocket (U), {totals[3]} on the floor (_)."
 }

@@ -154,6 +154,20 @@ test "from any wall, each hint is accepted, and they end at par" (seed: Int) {
   expect game.standing() == "You've sorted 13 of 13 batches, 13 at par. The wedding is on!"
 }
 
+test "on a wall that sorts the batch, no pause marks an envelope astray" (seed: Int) {
+  set_time_limit(120s)
+  var game = Game()
+  _ = game.enter("surprise {seed}")
+  for number in 1..=game.boards.size {
+    puzzle = game.boards[number - 1].puzzle
+    _ = game.enter("play {number}\n{parts.shorthand(puzzle.solution)}")
+    for count in 1..=puzzle.batch.size {
+      paused = game.enter("drop {count}")
+      expect paused.contains("\nEnded") and not paused.contains("Astray")
+    }
+  }
+}
+
 expect reply("surprise").starts_with("== Surprise ")
 
 test "a surprise joins the list once, and keeps its design" {

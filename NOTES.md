@@ -5,9 +5,6 @@
   in which parts were fitted and removed, so one wall can get two hints: in batch 1, `c1/ b2/ e3/ a1/`
   gets "remove e3", and `c1/ b2/ a1/ e3/` gets "remove a1". Both lead to par. It could name the
   highest and then the leftmost, as other hints do, but the owner asked that it stay word for word.
-- **Is an envelope astray while it waits in a pocket?** Today `drop` marks it so, as `run` would, even
-  on a wall that sorts the batch: try `drop 2` on README.md's design for batch 6. It could mark only
-  those in a wrong sack or on the floor.
 
 ## Rules that must always hold
 1. No envelope is lost or doubled. Each ends in one sack, in one pocket or on the floor, and the
@@ -20,6 +17,7 @@
    worse.
 7. Whatever is on my wall, the game accepts the line that a hint tells me to try.
 8. From any wall, in any batch, doing what each hint says ends with the batch sorted at par.
+9. On a wall that sorts the batch, `drop` never marks an envelope astray, wherever I pause.
 
 ## Other rules
 - The envelope that knocks a pocket loose falls ahead of the one that was held, and leaves the pocket
@@ -28,6 +26,9 @@
 - Envelopes fall one at a time, so their paths can cross and merge without a jam. If several have
   been knocked loose, the one in the lowest pocket falls first.
 - An envelope that slides off an edge, or comes down where there's no sack, ends on the floor.
+- An envelope in a wrong sack or on the floor is marked astray. One in a pocket is only marked once
+  the whole batch has dropped, by `run` or by `drop`, even if nothing will knock it loose. If none is
+  marked, the Astray line is left out.
 - Every run and trace starts with empty pockets, and with each flap as it was fitted.
 - A trace draws the flaps on its path as that envelope found them, and the others as they were fitted.
 - A part that's fitted over another sends that one back to the supply. A line that fits or removes

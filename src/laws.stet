@@ -9,6 +9,11 @@ pub spec fn in_cell(stream: [Position], cell: Cell) -> [Position] {
   stream.filter(each => each.cell == cell)
 }
 
+// The first `count` envelopes, as they fall into the top row.
+pub spec fn from_hopper(column: Size, count: Size) -> [Position] {
+  range_list(0, count).map(at => Position { envelope: at + 1, cell: Cell { row: 0, column } })
+}
+
 // One row down, and some columns to the right. It wraps only so that it has a value for every
 // input. The machine would panic there, and no wall is nearly so large.
 pub spec fn moved(from: Position, columns: i8) -> Position {
@@ -76,5 +81,29 @@ pub proof fn same_below_rows(a: Design, b: Design, stream: [Position], rows: Int
   if rows > 0 {
     same_below_rows(a, b, stream, rows - 1)
     same_below_row(a, b, below_rows(a, stream, rows - 1))
+  }
+}
+
+proof fn prefix_below_row(design: Design, start: [Position], stream: [Position]) {
+  require start.is_prefix_of(stream)
+
+  claim below_row(design, start).is_prefix_of(below_row(design, stream))
+
+  if start.size < stream.size { prefix_below_row(design, start, stream[..stream.size - 1]) }
+}
+
+// Later envelopes only add to what comes out, and never change what came out before them.
+pub proof fn prefix_below_rows(design: Design, start: [Position], stream: [Position], rows: Int) {
+  require start.is_prefix_of(stream)
+
+  claim below_rows(design, start, rows).is_prefix_of(below_rows(design, stream, rows))
+
+  if rows > 0 {
+    prefix_below_rows(design, start, stream, rows - 1)
+    prefix_below_row(
+      design,
+      below_rows(design, start, rows - 1),
+      below_rows(design, stream, rows - 1),
+    )
   }
 }

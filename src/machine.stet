@@ -186,7 +186,7 @@ pub fn drop(design: Design, hopper: Size, rows: Size, count: Size) -> Fall {
   claim every envelope: Int { result.copies(envelope) == Int(1 <= envelope <= count) }
 
   // What comes out, and how each flap and pocket is left, is just what the laws say.
-  spec stream = from_hopper(hopper, count).falling
+  spec stream = laws.from_hopper(hopper, count)
   claim result.falling == laws.below_rows(design, stream, rows)
   claim every cell: Cell {
     is_left_by(result, cell, design.get(cell), laws.visitors(design, stream, rows, cell))
@@ -198,6 +198,7 @@ pub fn drop(design: Design, hopper: Size, rows: Size, count: Size) -> Fall {
   }
 
   var fall = from_hopper(hopper, count)
+  prove fall.falling == stream
   for row in 0..rows {
     invariant fall.falling == laws.below_rows(design, stream, row)
     invariant every each in fall.falling { each.cell.row == row }

@@ -19,10 +19,18 @@ pub fn Ending.verdict(self) -> Verdict {
 }
 
 // Envelope n's ending is at index n - 1.
-pub data Outcome { fall: Fall, endings: List<Ending> }
+pub data Outcome { fall: Fall, endings: List<Ending>, is_hopper_empty: Bool }
 
 pub fn Outcome.total(self, verdict: Verdict) -> Size {
   @endings.count(ending => ending.verdict() == verdict)
+}
+
+pub fn Outcome.is_astray(self, ending: Ending) -> Bool {
+  match ending.verdict() {
+    :delivered => false
+    :stuck => @is_hopper_empty
+    :missorted | :spilled => true
+  }
 }
 
 fn place_under(wall: Wall, column: Int) -> Place {
@@ -82,6 +90,15 @@ pub fn run(batch: Batch, design: Design, count: Size) -> Outcome {
       }
   }
 
+  // An envelope in a pocket is only waiting, until the whole batch has dropped.
+  claim every ending in result.endings {
+    result.is_astray(ending) == match ending.place {
+      :sack(town) => town != ending.address
+      :pocket(_) => count >= batch.size
+      :floor => true
+    }
+  }
+
   fall = machine.drop(design, batch.wall.hopper, batch.wall.rows, count)
   endings = List.filled_by(count, at => Ending {
     address: batch.address(at + 1),
@@ -96,7 +113,7 @@ pub fn run(batch: Batch, design: Design, count: Size) -> Outcome {
     prove fall.copies(each.envelope) > 0
   }
 
-  Outcome { fall, endings }
+  Outcome { fall, endings, is_hopper_empty: count >= batch.size }
 }
 
 pub fn sorts(batch: Batch, design: Design) -> Bool {
@@ -139,12 +156,43 @@ pub proof fn no_part_can_read(a: Batch, b: Batch, design: Design, count: Size) {
   }
 }
 
+// A wall that sorts the batch has no envelope astray, wherever it's paused.
+pub proof fn sorting_wall_has_no_strays(batch: Batch, design: Design, count: Size) {
+  require sorts(batch, design), count <= batch.size
+
+  spec paused = run(batch, design, count)
+  claim every ending in paused.endings { not paused.is_astray(ending) }
+
+  dropped = laws.from_hopper(batch.wall.hopper, count)
+  whole = laws.from_hopper(batch.wall.hopper, batch.size)
+  prove dropped.size == count and whole.size == batch.size
+  prove every at in 0..count { identical(dropped[at], whole[at]) }
+  prove identical(dropped[..], whole[..count])
+  laws.prefix_below_rows(design, dropped, whole, batch.wall.rows)
+  finished = run(batch, design, batch.size)
+  prove paused.fall.falling == laws.below_rows(design, dropped, batch.wall.rows)
+  prove finished.fall.falling == laws.below_rows(design, whole, batch.wall.rows)
+  prove dropped.is_prefix_of(whole)
+  prove laws.below_rows(design, dropped, batch.wall.rows)
+    .is_prefix_of(laws.below_rows(design, whole, batch.wall.rows))
+  prove paused.fall.falling.is_prefix_of(finished.fall.falling)
+  prove every each in paused.fall.falling { finished.fall.falling.has(each) }
+  prove every each in paused.fall.falling {
+    paused.endings.get(each.envelope - 1) is some(ending) and ending.verdict() == :delivered
+  }
+
+  prove every at, _ in paused.endings { paused.fall.copies(at + 1) == 1 }
+  prove every at, ending in paused.endings {
+    ending.verdict() == :stuck or any each in paused.fall.falling { each.envelope == at + 1 }
+  }
+}
+
 // Two designs are equal if they have the same parts, whichever were fitted first.
 pub proof fn order_of_fitting_is_ignored(batch: Batch, a: Design, b: Design) {
   require a == b
 
   claim sorts(batch, a) == sorts(batch, b)
 
-  stream = machine.from_hopper(batch.wall.hopper, batch.size).falling
+  stream = laws.from_hopper(batch.wall.hopper, batch.size)
   laws.same_below_rows(a, b, stream, batch.wall.rows)
 }

@@ -25,8 +25,8 @@ pub fn endings(outcome: Outcome) -> Text {
     ("Ended", all.map(ending => mark(ending.place))),
   ]
 
-  if outcome.total(:delivered) < all.size {
-    rows.push(("Astray", all.map(ending => if ending.verdict() == :delivered { "" } else { "x" })))
+  if all.any(ending => outcome.is_astray(ending)) {
+    rows.push(("Astray", all.map(ending => if outcome.is_astray(ending) { "x" } else { "" })))
   }
 
   totals = Verdict.all.map(verdict => "{outcome.total(verdict)} {whereabouts(verdict)}")

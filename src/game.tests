@@ -67,7 +67,6 @@ test "the whole game can be won at par" {
 }
 
 expect reply("hint") == "One design at par has a slide at c1. Try: c1/"
-expect reply("c1/ b2/ e3/ a1/\nhint") == "You have all that you need, and more. Try: remove e3"
 expect reply("c2/ b3/\nhint") == "This can't be bettered. Try: run"
 
 test "with none to spare, a hint names the first part of that kind that's out of place" {
@@ -82,6 +81,24 @@ test "with none to spare, a hint names the first part of that kind that's out of
 
   expect reply("{lines}\nhint")
     == "One design at par has a {wanted}, but you have none to spare. Try: remove {misplaced}"
+}
+
+test "with all that's needed, a hint names the highest extra part, and then the leftmost" {
+  (lines, extra) = each(
+    ("c1/ b2/ e3/ a1/", "a1"),
+    ("c1/ b2/ a1/ e3/", "a1"),
+    ("c1/ b2/ a1/ e3/\nremove a1", "e3"),
+    ("a3/ c1/ e2/ b2/", "e2"),
+    ("a3/ c1/ e2/ b2/\nremove e2", "a3"),
+    ("a3/ c1/ e2/ b2/\nremove e2\nundo", "e2"),
+
+    // Its kind doesn't matter.
+    ("play 7\na6\\ g2U a2> d1< e2/ d3< e4/ d5<", "a2"),
+    ("play 7\na6\\ g2U a2> d1< e2/ d3< e4/ d5<\nremove a2", "g2"),
+    ("play 7\na6\\ g2U a2> d1< e2/ d3< e4/ d5<\nremove a2\nremove g2", "a6"),
+  )
+
+  expect reply("{lines}\nhint") == "You have all that you need, and more. Try: remove {extra}"
 }
 
 test "a hint advises a part that can be fitted, if only by turning the last one around" {

@@ -171,6 +171,30 @@ test "from any wall, each hint is accepted, and they end at par" (seed: Int) {
   expect game.standing() == "You've sorted 13 of 13 batches, 13 at par. The wedding is on!"
 }
 
+test "the same wall gets the same hint, however it was built" (seed: Int) {
+  set_time_limit(120s)
+  var game = Game(), rng = random.new(seed)
+  _ = game.enter("surprise {seed}")
+  for number in 1..=game.boards.size {
+    _ = game.enter("play {number}")
+    game.muddle(edit rng)
+
+    // Following the hints passes through walls that get each kind of them.
+    loop {
+      advice = game.enter("hint")
+      var fittings = game.boards[number - 1].design.map((cell, part) => cell.name() + part.symbol())
+      rng.shuffle(edit fittings)
+      _ = game.enter("clear")
+      for fitting in fittings { _ = game.enter(fitting) }
+      expect game.enter("hint") == advice
+
+      (_, some(line)) = advice.cut_text("Try: ") else panic("no advice")
+      if line == "run" { break }
+      _ = game.enter(line)
+    }
+  }
+}
+
 test "on a wall that sorts the batch, no pause marks an envelope astray" (seed: Int) {
   set_time_limit(120s)
   var game = Game()

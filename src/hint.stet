@@ -45,6 +45,31 @@ spec fn is_truthful(hint: Hint, board: Board) -> Bool {
   }
 }
 
+// Whether a cell is in a higher row than another, or further left in the same row.
+spec fn is_before(cell: Cell, other: Cell) -> Bool {
+  cell.row < other.row or (cell.row == other.row and cell.column < other.column)
+}
+
+spec fn names_the_first(hint: Hint, design: Design, solution: Design) -> Bool {
+  match hint {
+    :run => true
+    :fit(needed_at, _) => has_all_before(needed_at, design, solution)
+    :free_up(kind, needed_at, misplaced) => has_all_before(needed_at, design, solution)
+      and every cell, part in design {
+        if is_before(cell, misplaced) and part.kind() == kind { solution.get(cell)?.kind() == kind }
+      }
+    :remove_extra(extra) => every cell, _ in design {
+      if is_before(cell, extra) { solution.has(cell) }
+    }
+  }
+}
+
+spec fn has_all_before(end: Cell, design: Design, solution: Design) -> Bool {
+  every cell, part in solution {
+    if is_before(cell, end) { design.get(cell) == part }
+  }
+}
+
 fn kind_at(design: Design, cell: Cell) -> Kind? { design.get(cell)?.kind() }
 
 // Finds the first part of a kind that stands where the solution has none of that kind.
@@ -100,6 +125,9 @@ pub fn choose(board: Board) -> Hint {
   // The reason that a hint gives is true.
   claim is_truthful(result, board)
 
+  // Of the cells that it could name, it picks the highest, and then the leftmost.
+  claim names_the_first(result, board.design, board.puzzle.solution)
+
   batch = board.puzzle.batch
   design = board.design
   solution = board.puzzle.solution
@@ -123,6 +151,15 @@ pub fn choose(board: Board) -> Hint {
   }
 
   :remove_extra(first_extra(design, solution))
+}
+
+// Two designs are equal if they have the same parts, however they came to be built.
+pub proof fn same_wall_gets_same_hint(a: Board, b: Board) {
+  require a.puzzle == b.puzzle, a.design == b.design
+
+  claim choose(a) == choose(b)
+
+  outcome.order_of_fitting_is_ignored(a.puzzle.batch, a.design, b.design)
 }
 
 pub fn Hint.advice(self) -> Text {

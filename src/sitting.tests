@@ -119,7 +119,7 @@ pub fn Desk.hint(self) -> Text {
   }
 
   missing = from_the_top(solution).first_where(cell => @design.get(cell) != solution[cell]) else {
-    extra = @design.keys().filter(cell => not solution.has(cell))[0]
+    extra = from_the_top(@design).filter(cell => not solution.has(cell))[0]
     return "You have all that you need, and more. Try: remove {name(extra)}"
   }
 

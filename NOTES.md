@@ -1,10 +1,7 @@
 # Notes
 
 ## Open questions
-- **Which part should "You have all that you need, and more" name?** Today that depends on the order
-  in which parts were fitted and removed, so one wall can get two hints: in batch 1, `c1/ b2/ e3/ a1/`
-  gets "remove e3", and `c1/ b2/ a1/ e3/` gets "remove a1". Both lead to par. It could name the
-  highest and then the leftmost, as other hints do, but the owner asked that it stay word for word.
+None.
 
 ## Rules that must always hold
 1. No envelope is lost or doubled. Each ends in one sack, in one pocket or on the floor, and the
@@ -18,6 +15,7 @@
 7. Whatever is on my wall, the game accepts the line that a hint tells me to try.
 8. From any wall, in any batch, doing what each hint says ends with the batch sorted at par.
 9. On a wall that sorts the batch, `drop` never marks an envelope astray, wherever I pause.
+10. In any one batch, the same wall always gets the same hint, however I came to build it.
 
 ## Other rules
 - The envelope that knocks a pocket loose falls ahead of the one that was held, and leaves the pocket
@@ -40,7 +38,8 @@
 - A hint changes nothing. It names the first part of one design at par that I lack, from the top row
   down and from left to right. If I have none of that kind to spare, and it wouldn't replace one, it
   tells me to remove the first of that kind, in the same order, that stands where that design has
-  none of that kind, whichever way either points.
+  none of that kind, whichever way either points. If I lack nothing, it names the first part, in the
+  same order and of any kind, that stands where that design has none.
 - Batches can be played in any order, and each keeps its own wall, undo steps and best score.
 - A surprise has 16 envelopes and a par of 5 to 8, and joins the end of the list of batches. Naming a
   seed that has been dealt goes back to its batch. `surprise` alone always takes a seed that hasn't.

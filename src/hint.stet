@@ -35,12 +35,16 @@ spec fn is_truthful(hint: Hint, board: Board) -> Bool {
   match hint {
     :run => outcome.sorts(board.puzzle.batch, board.design)
     :fit(cell, part) => solution.get(cell) == part
+      and board.design.get(cell) != part
+      and (board.design.get(cell)?.kind() == part.kind()
+        or used(board.design, part.kind()) < board.puzzle.batch.supply.count(part.kind()))
     :free_up(kind, needed_at, misplaced) => solution.get(needed_at)?.kind() == kind
       and board.design.get(needed_at)?.kind() != kind
       and used(board.design, kind) == board.puzzle.batch.supply.count(kind)
       and board.design.get(misplaced)?.kind() == kind
       and solution.get(misplaced)?.kind() != kind
-    :remove_extra(extra) => not solution.has(extra)
+    :remove_extra(extra) => board.design.has(extra)
+      and not solution.has(extra)
       and every cell, part in solution { board.design.get(cell) == part }
   }
 }
@@ -97,14 +101,19 @@ fn first_misplaced(design: Design, solution: Design, kind: Kind) -> Cell {
   cell
 }
 
-// Finds a part in a cell that the solution leaves empty.
+// Finds the first part in a cell that the solution leaves empty.
 fn first_extra(design: Design, solution: Design) -> Cell {
   proved require any cell, _ in design { not solution.has(cell) }
 
   claim never panics
   claim design.has(result) and not solution.has(result)
+  claim every cell, _ in design {
+    if is_before(cell, result) { solution.has(cell) }
+  }
 
-  design.keys().first_where(cell => not solution.has(cell)) else never
+  (cell, _) =
+    parts.in_reading_order(design).first_where(((cell, _)) => not solution.has(cell)) else never
+  cell
 }
 
 pub fn choose(board: Board) -> Hint {
@@ -121,6 +130,11 @@ pub fn choose(board: Board) -> Hint {
       < distance(board.design, board.puzzle.solution)
   claim (result is :run)
     == (board.design.size == board.puzzle.par() and outcome.sorts(board.puzzle.batch, board.design))
+
+  // Other proofs can only use that claim where they know that its call of `sorts` returns.
+  claim if board.design.size == board.puzzle.par() {
+    outcome.sorts(board.puzzle.batch, board.design) returns _
+  }
 
   // The reason that a hint gives is true.
   claim is_truthful(result, board)
@@ -153,6 +167,35 @@ pub fn choose(board: Board) -> Hint {
   :remove_extra(first_extra(design, solution))
 }
 
+// Only one change is both truthful and the first.
+proof fn first_change_is_unique(a: Board, b: Board, one: Hint, other: Hint) {
+  require a.puzzle == b.puzzle, a.design == b.design
+  require one is not :run, is_truthful(one, a), names_the_first(one, a.design, a.puzzle.solution)
+  require other is not :run,
+    is_truthful(other, b),
+    names_the_first(other, b.design, b.puzzle.solution)
+
+  claim one == other
+
+  permutation_of_equal_maps(a.design, b.design)
+  prove every kind: Kind { used(a.design, kind) == used(b.design, kind) }
+  prove every cell: Cell { a.design.get(cell) == b.design.get(cell) }
+  prove every cell: Cell { a.puzzle.solution.get(cell) == b.puzzle.solution.get(cell) }
+  prove (one is :remove_extra(_)) == (other is :remove_extra(_))
+  if one is :remove_extra(x) and other is :remove_extra(y) {
+    prove not is_before(x, y) and not is_before(y, x)
+  }
+
+  if one is :fit(x, _) | :free_up(_, x, _) and other is :fit(y, _) | :free_up(_, y, _) {
+    prove not is_before(x, y) and not is_before(y, x)
+    prove x == y
+  }
+
+  if one is :free_up(_, _, x) and other is :free_up(_, _, y) {
+    prove not is_before(x, y) and not is_before(y, x)
+  }
+}
+
 // Two designs are equal if they have the same parts, however they came to be built.
 pub proof fn same_wall_gets_same_hint(a: Board, b: Board) {
   require a.puzzle == b.puzzle, a.design == b.design
@@ -160,6 +203,9 @@ pub proof fn same_wall_gets_same_hint(a: Board, b: Board) {
   claim choose(a) == choose(b)
 
   outcome.order_of_fitting_is_ignored(a.puzzle.batch, a.design, b.design)
+  prove identical(a.puzzle.batch, b.puzzle.batch)
+  prove (choose(a) is :run) == (choose(b) is :run)
+  if choose(a) is not :run { first_change_is_unique(a, b, choose(a), choose(b)) }
 }
 
 pub fn Hint.advice(self) -> Text {

@@ -82,7 +82,7 @@ pub const puzzles: List<Puzzle> = [
   ),
   level(
     "Crossed Lines",
-    "Someone has swapped the sacks around. Paths may cross.",
+    "Four towns again, but someone has shuffled the envelopes. Paths may cross.",
     wall_of(5, 'd', "P.M.S.T"),
     pattern: "PMTS",
     size: 8,

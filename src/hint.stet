@@ -178,7 +178,6 @@ proof fn first_change_is_unique(a: Board, b: Board, one: Hint, other: Hint) {
   claim one == other
 
   permutation_of_equal_maps(a.design, b.design)
-  prove every kind: Kind { used(a.design, kind) == used(b.design, kind) }
   prove every cell: Cell { a.design.get(cell) == b.design.get(cell) }
   prove every cell: Cell { a.puzzle.solution.get(cell) == b.puzzle.solution.get(cell) }
   prove (one is :remove_extra(_)) == (other is :remove_extra(_))
@@ -203,8 +202,6 @@ pub proof fn same_wall_gets_same_hint(a: Board, b: Board) {
   claim choose(a) == choose(b)
 
   outcome.order_of_fitting_is_ignored(a.puzzle.batch, a.design, b.design)
-  prove identical(a.puzzle.batch, b.puzzle.batch)
-  prove (choose(a) is :run) == (choose(b) is :run)
   if choose(a) is not :run { first_change_is_unique(a, b, choose(a), choose(b)) }
 }
 

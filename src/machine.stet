@@ -198,7 +198,6 @@ pub fn drop(design: Design, hopper: Size, rows: Size, count: Size) -> Fall {
   }
 
   var fall = from_hopper(hopper, count)
-  prove fall.falling == stream
   for row in 0..rows {
     invariant fall.falling == laws.below_rows(design, stream, row)
     invariant every each in fall.falling { each.cell.row == row }

@@ -163,28 +163,10 @@ pub proof fn sorting_wall_has_no_strays(batch: Batch, design: Design, count: Siz
   spec paused = run(batch, design, count)
   claim every ending in paused.endings { not paused.is_astray(ending) }
 
+  // Whatever has come out by the pause comes out in the same place in the whole run.
   dropped = laws.from_hopper(batch.wall.hopper, count)
   whole = laws.from_hopper(batch.wall.hopper, batch.size)
-  prove dropped.size == count and whole.size == batch.size
-  prove every at in 0..count { identical(dropped[at], whole[at]) }
-  prove identical(dropped[..], whole[..count])
   laws.prefix_below_rows(design, dropped, whole, batch.wall.rows)
-  finished = run(batch, design, batch.size)
-  prove paused.fall.falling == laws.below_rows(design, dropped, batch.wall.rows)
-  prove finished.fall.falling == laws.below_rows(design, whole, batch.wall.rows)
-  prove dropped.is_prefix_of(whole)
-  prove laws.below_rows(design, dropped, batch.wall.rows)
-    .is_prefix_of(laws.below_rows(design, whole, batch.wall.rows))
-  prove paused.fall.falling.is_prefix_of(finished.fall.falling)
-  prove every each in paused.fall.falling { finished.fall.falling.has(each) }
-  prove every each in paused.fall.falling {
-    paused.endings.get(each.envelope - 1) is some(ending) and ending.verdict() == :delivered
-  }
-
-  prove every at, _ in paused.endings { paused.fall.copies(at + 1) == 1 }
-  prove every at, ending in paused.endings {
-    ending.verdict() == :stuck or any each in paused.fall.falling { each.envelope == at + 1 }
-  }
 }
 
 // Two designs are equal if they have the same parts, whichever were fitted first.

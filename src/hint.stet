@@ -87,6 +87,9 @@ fn first_misplaced(design: Design, solution: Design, kind: Kind) -> Cell {
 
   claim never panics
   claim kind_at(design, result) == kind and kind_at(solution, result) != kind
+  claim every cell, part in design {
+    if is_before(cell, result) and part.kind() == kind { kind_at(solution, cell) == kind }
+  }
 
   spec fitted = design.entry_list().filter(entry => entry.value.kind() == kind)
   spec wanted = solution.entry_list().filter(entry => entry.value.kind() == kind)

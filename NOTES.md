@@ -16,11 +16,17 @@ None.
 8. From any wall, in any batch, doing what each hint says ends with the batch sorted at par.
 9. On a wall that sorts the batch, `drop` never marks an envelope astray, wherever I pause.
 10. In any one batch, the same wall always gets the same hint, however I came to build it.
+11. With `--save`, stopping after any line and coming back changes no later reply, apart from the
+    seed that `surprise` alone draws.
+12. However the game is stopped, even in the middle of a save, FILE opens again with every change
+    that I was shown.
+13. No file, however it's been edited, gives me a wall that I couldn't have built, or a score for a
+    design that doesn't sort its batch.
+14. Two games at once never overwrite each other's scores.
 
 ## Other rules
 - The envelope that knocks a pocket loose falls ahead of the one that was held, and leaves the pocket
   empty.
-- Nothing is saved between sittings.
 - Envelopes fall one at a time, so their paths can cross and merge without a jam. If several have
   been knocked loose, the one in the lowest pocket falls first.
 - An envelope that slides off an edge, or comes down where there's no sack, ends on the floor.
@@ -47,3 +53,22 @@ None.
   input exits with 0. A wrong argument, or input that can't be read, exits with 2.
 - A closed pipe ends the game quietly, with 141. If other output is lost, as on a full disk, the game
   goes on, and at its end says so and exits with 101.
+- A FILE that's missing or has no bytes gets a new game at once. Any other game, even one that I
+  haven't touched, opens with "Welcome back. " and what `quit` would say. Coming back scores nothing.
+- A change is saved before its reply is printed. Going to another batch is a change. Opening a saved
+  game doesn't write FILE, and nor does a line that changes nothing, however FILE is laid out.
+- A save leaves out each numbered batch that has no parts, undo steps or best.
+- In FILE, a line's first word is in lower case. Parts and numbers are read as they are when typed,
+  so `B2u` and `+7` will do, and a tab is a space. A byte-order mark makes the first line unknown.
+- An `undo` line that's the same as the next wall is kept, as a step of its own.
+- A bad file's LINE is the first at fault, counting blank ones, or the one after the last if the file
+  stops early. A missing line is blamed on the one that stands in its place.
+- Every refusal at the start names FILE on standard error, prints nothing else and exits with 2. That
+  includes a FILE that I may read but not write, and one that isn't an ordinary file. Missing folders
+  aren't created.
+- If a save fails, the game names FILE and the reason in place of the reply, and exits with 2. FILE
+  holds the game from just before or just after that line.
+- FILE is in use under all of its names. If it's a symbolic link, the game is saved where that leads.
+- If FILE is removed during a game, the next save makes it again. If another file with anything in it
+  takes its place, that save fails, since it may hold another game's scores. An edit that's made in
+  place during a game is overwritten.

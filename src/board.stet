@@ -15,7 +15,7 @@ pub type Board {
   pub readonly puzzle: Puzzle,
   pub readonly design: Design = Map(),
   pub readonly best: Design? = none,  // the smallest design that has been run, and sorted the batch
-  earlier: List<Design> = [],
+  pub readonly earlier: List<Design> = [],  // the walls that `undo` goes back to, oldest first
 }
   // The parts are all on the wall, and all came from the supply.
   claim every cell, _ in @design { @puzzle.batch.wall.has(cell) }

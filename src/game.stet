@@ -12,7 +12,7 @@ import ./report
 import ./surprise
 import ./tracing
 
-pub type Game { boards: List<Board>, current: Size = 0 }
+pub type Game { pub readonly boards: List<Board>, pub readonly current: Size = 0 }
   claim @current < @boards.size
 
 pub fn Game.new() -> Game {

@@ -63,7 +63,8 @@ pub fn invent(seed: Int) -> Puzzle {
     solution = solver.smallest_design(batch) else panic("the machine that made a batch sorts it")
     if solution.size < least_par { continue }
     story = "More guests! `surprise {seed}` deals this batch again."
-    return Puzzle.checked(title(seed), story, batch, solution) else panic("the solver was wrong")
+    return Puzzle.checked(title(seed), story, batch, solution, seed)
+      else panic("the solver was wrong")
   }
 }
 

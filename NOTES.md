@@ -59,7 +59,7 @@ None.
   game doesn't write FILE, and nor does a line that changes nothing, however FILE is laid out.
 - A save leaves out each numbered batch that has no parts, undo steps or best.
 - In FILE, a line's first word is in lower case. Parts and numbers are read as they are when typed,
-  so `B2u` and `+7` will do, and a tab is a space. A byte-order mark makes the first line unknown.
+  so `B2u` and `+7` will do, and a tab is a space. A byte-order mark at the start is ignored.
 - An `undo` line that's the same as the next wall is kept, as a step of its own.
 - A bad file's LINE is the first at fault, counting blank ones, or the one after the last if the file
   stops early. A missing line is blamed on the one that stands in its place.

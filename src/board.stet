@@ -34,6 +34,22 @@ pub fn Board.new(take puzzle: Puzzle) -> Board {
   Board { puzzle }
 }
 
+// The work that was done in an earlier sitting.
+pub fn Board.resumed(
+  take puzzle: Puzzle,
+  take earlier: List<Design>,
+  take design: Design,
+  take best: Design?,
+) -> Board {
+  proved require every step in earlier { puzzle.batch.allows(step) }
+  proved require puzzle.batch.allows(design)
+  proved require if best is some(kept) {
+    puzzle.batch.allows(kept) and outcome.sorts(puzzle.batch, kept)
+  }
+
+  Board { puzzle, design, best, earlier }
+}
+
 // A change to the wall is one step for `undo`, and there's no step if the wall is as it was.
 spec fn Board.is_one_step_from(self, before: Board) -> Bool {
   if @design == before.design {
@@ -43,7 +59,7 @@ spec fn Board.is_one_step_from(self, before: Board) -> Bool {
   }
 }
 
-fn refusal(batch: Batch, design: Design) -> Refusal? {
+pub fn refusal(batch: Batch, design: Design) -> Refusal? {
   claim (result is none) == batch.allows(design)
 
   // The reason that's given is true.

@@ -19,6 +19,12 @@ pub fn Game.new() -> Game {
   Game { boards: campaign.puzzles.map(puzzle => Board(puzzle)) }
 }
 
+pub fn Game.resumed(take boards: List<Board>, current: Size) -> Game {
+  proved require current < boards.size
+
+  Game { boards, current }
+}
+
 pub fn Game.welcome(self) -> Text {
   """
     THE INVITATION CHUTES
@@ -149,7 +155,7 @@ fn Game.carry_out(edit self, order: Command) -> Text {
   picture.workbench(board.puzzle, board.design)
 }
 
-fn explain(refusal: Refusal, batch: Batch) -> Text {
+pub fn explain(refusal: Refusal, batch: Batch) -> Text {
   match refusal {
     :off_the_wall(cell) => {
       corner = Cell { row: batch.wall.rows - 1, column: batch.wall.columns() - 1 }

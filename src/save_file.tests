@@ -1,0 +1,79 @@
+import system { FakeDisk }
+
+with Fs, Disk, FileInfo, FileControl = FakeDisk.new()
+
+fn holding(text: Str) -> SaveFile {
+  var file = SaveFile.open("game")
+  file.write(text)
+  file
+}
+
+test "a file is in use from its opening, through every save, until it's let go" {
+  var first = SaveFile.open("game")
+  expect first.read().is_empty()
+  for text in ["one", "two"] {
+    expect SaveFile.open("game") fails Clash.in_use
+    first.write(text)
+  }
+
+  expect SaveFile.open("other").read().is_empty()
+  _ = take first
+  expect SaveFile.open("game").read() == "two".bytes
+  expect io.list_names(".") == ["game", "other"]
+}
+
+test "a file is in use under each of its names" {
+  _first = holding("one")
+  file_details.make_symlink("game", "soft")
+  file_details.make_hard_link("game", "hard")
+  expect SaveFile.open("./game") fails Clash.in_use
+  expect SaveFile.open("soft") fails Clash.in_use
+  expect SaveFile.open("hard") fails Clash.in_use
+}
+
+test "a save goes through a link, and keeps the file's permissions" {
+  _ = holding("one")
+  file_details.chmod("game", 0o640)
+  file_details.make_symlink("game", "link")
+  var file = SaveFile.open("link")
+  file.write("two")
+  expect io.read_text("game") == "two" and file_details.link_target("link") == "game".bytes
+  expect file_details.metadata("game", follow: false)?.mode == 0o640
+}
+
+test "a save that fails leaves the old file, still in use" {
+  var file = holding("one")
+  Fs.free_bytes = 1
+  expect file.write("two") fails io.Error { reason: :full, .. }
+  expect io.read_text("game") == "one" and io.list_names(".") == ["game"]
+  expect SaveFile.open("game") fails Clash.in_use
+}
+
+test "a file that was removed is made again" {
+  var file = holding("one")
+  io.remove("game")
+  file.write("two")
+  expect io.read_text("game") == "two"
+  expect SaveFile.open("game") fails Clash.in_use
+}
+
+test "a game that started in place of a removed file isn't overwritten" {
+  var first = holding("one")
+  io.remove("game")
+  second = holding("theirs")
+  expect first.write("two") fails Clash.in_use
+  _ = take second
+  expect first.write("two") fails Clash.replaced
+  expect io.read_text("game") == "theirs"
+}
+
+test "what can't hold a game is refused" {
+  io.make_folders("folder")
+  _ = holding("one")
+  file_details.chmod("game", 0o444)
+  expect SaveFile.open("game") fails io.Error { reason: :denied, .. }
+  expect SaveFile.open("folder") fails io.Error { reason: :is_folder, .. }
+  expect SaveFile.open("/dev/null") fails io.Error { reason: :not_file, .. }
+  expect SaveFile.open("nowhere/game") fails io.Error { reason: :missing, .. }
+  expect io.list_names(".") == ["folder", "game"]
+}

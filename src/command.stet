@@ -45,6 +45,8 @@ pub const help = """
          play 3, next       go to another batch
          surprise           make up a batch (`surprise 42` is always the same)
          help, quit
+
+  Start the game with `--save FILE` to keep your work between sittings.
   """
 
 table lone_word(word: Str) -> Command? {

@@ -25,11 +25,12 @@ pub fn Game.resumed(take boards: List<Board>, current: Size) -> Game {
   Game { boards, current }
 }
 
-pub fn Game.welcome(self) -> Text {
+pub fn Game.welcome(self, is_resumed: Bool = false) -> Text {
+  welcome_back = if is_resumed { "\nWelcome back. {@standing()}" } else { "" }
   """
     THE INVITATION CHUTES
     Fit the wall so that each invitation falls from the hopper V into its own sack.
-    Type `help` for the parts and the commands.
+    Type `help` for the parts and the commands.{welcome_back}
 
     {@introduction()}
     """

@@ -1,33 +1,60 @@
 import cli
 import io
-import ./command
+import system
+import ./command { Command }
 import ./game { Game }
+import ./save_file { Clash }
+import ./save_format { Fault }
+import ./saved_game { SavedGame }
 
 // The Invitation Chutes, a puzzle about sorting envelopes. It reads a command from each line of
 // standard input, and the command `help` lists them.
-data Options {}
+data Options {
+  save: cli.File?,  // keep your work in FILE between sittings
+}
 
-Options is cli.Cli
+Options is cli.Cli { save as "--save FILE" }
 
 fn say(text: Str) { Console.print("{text}\n") }
 
-fn play() {
-  var game = Game(), input = io.stdin()
-  say(game.welcome())
-  while input.read_line() is some(line) {
+// Returns the exit code.
+fn play<E>(welcome: Str, respond: fn(Command) -> Text fails E) -> u8 {
+  var input = io.stdin()
+  say(welcome)
+  loop {
+    line = (input.read_line() catch e { return io.report(2, "chutes: {e}") }) else return 0
     parsed = command.parse(line.utf8_lossy()) catch mistake {
       say(mistake.advice)
       continue
     }
 
     order = parsed else continue
-    say(game.respond(order))
-    if order is :quit { return }
+    say(respond(order))
+    if order is :quit { return 0 }
   }
 }
 
+fn play_unsaved() -> u8 {
+  var game = Game()
+  play(game.welcome(), order => game.respond(order))
+}
+
+fn play_saved(path: Path) -> u8 {
+  var game = SavedGame.open(path)
+  play(game.welcome(), order => game.respond(order))
+}
+
 fn main() -> u8 {
-  _ = cli.read<Options>("chutes") catch e { return cli.report(e) }
-  play() catch e { return io.report(2, "chutes: {e}") }
-  0
+  options = cli.read<Options>("chutes") catch e { return cli.report(e) }
+  file = options.save else return play_unsaved()
+  play_saved(file.path()) catch e {
+    name = file.text()
+    message = match e {
+      Fault(fault) => "{name}:{fault.line_number}: {fault.reason}"
+      Clash(clash) => "{name}: {clash.message}"
+      io.Error(error) => io.Error { path: name, reason: error.reason }.unquoted()
+    }
+
+    io.report(2, "chutes: {system.unquoted_line(message)}")
+  }
 }

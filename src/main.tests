@@ -1,6 +1,6 @@
 // These tests run the real main on a simulated machine.
 import random { Rng }
-import server/scenarios { run_command }
+import server/scenarios { CommandResult, read_file, read_file_bytes, run_command, write_file }
 import ./expected { name }
 import ./parts { Cell, Design, Part }
 import ./sitting { Desk, Sitting, as_typed }
@@ -131,4 +131,124 @@ test "a whole sitting of mixed commands prints just what the model does" (seed: 
   }
 
   expect rest == ""
+}
+
+test "`help` and `--help` tell of `--save`" with scenarios {
+  scenarios.run(main, autostart: false, () => {
+    expect run_command("--help").stdout.contains("--save FILE")
+    expect run_command("", input: "help").stdout.ends_with(
+      "help, quit\n\nStart the game with `--save FILE` to keep your work between sittings.\n\n"
+    )
+  })
+}
+
+const greeting = """
+  THE INVITATION CHUTES
+  Fit the wall so that each invitation falls from the hopper V into its own sack.
+  Type `help` for the parts and the commands.
+  """
+
+// Plays a sitting that should go well, and returns all that it prints.
+fn sit(input: Str, arguments: Str = "--save game.txt") -> Text {
+  result = run_command(arguments, input: input)
+  expect (result.exit_code, result.stderr) == (0, "")
+  result.stdout
+}
+
+// What a game that's never saved says to `later`, once it has been told `earlier`.
+fn unbroken(earlier: Str, later: Str) -> Text {
+  sit(earlier + later, "").strip_prefix(sit(earlier, "")) else panic("the same lines differed")
+}
+
+test "a second sitting goes on where the first stopped, but only with `--save`" with scenarios {
+  scenarios.run(main, autostart: false, () => {
+    fresh = sit("batches\nquit\n", "")
+    first = "c1/\nb2/\nrun\nplay 2\nc1> d2\\\nsurprise 42\nc1<\nclear\n"
+    expect sit(first) == sit(first, "")
+
+    second = "batches\nundo\nundo\nundo\nplay 2\nbest\nrun\nplay 1\nclear\nbest\nquit\n"
+    expect sit(second)
+      == "{greeting}\nWelcome back. You've sorted 1 of 13 batches, 1 at par.\n\n"
+        + unbroken(first, "play 13\n{second}")
+    expect sit("batches\nquit\n", "") == fresh
+  })
+}
+
+test "a file that was written by hand plays like the game that it describes" with scenarios {
+  scenarios.run(main, autostart: false, () => {
+    write_file(
+      "game.txt",
+      "chutes save 1\r\n\r\nbatch 1\r\nundo\r\nundo e3/ b2/ c1/\r\n  wall  b2/ c1/ \r\n"
+        + "best b2/ e3/ c1/\r\nbatch 5\r\nwall\r\nsurprise 42\r\nwall\r\n"
+        + "surprise -7\r\nundo\r\nwall e1>\r\nat 1\r\nend",
+    )
+
+    described = "c1/ b2/ e3/\nrun\nremove e3\nsurprise 42\nsurprise -7\ne1>\n"
+    input = "batches\nundo\nundo\nundo\nc1/ b2/\nrun\nsurprise -7\nbatches\n"
+    expect sit(input)
+      == "{greeting}\nWelcome back. You've sorted 1 of 14 batches, 0 at par.\n\n"
+        + unbroken(described, "play 1\n{input}")
+  })
+}
+
+test "a file that's missing or empty gets a new game at once" with scenarios {
+  is_there = each(false, true)
+  scenarios.run(main, autostart: false, () => {
+    if is_there { write_file("game.txt", "") }
+    expect sit("") == sit("", "")
+    expect read_file("game.txt") == "chutes save 1\nat 1\nend\n"
+    expect sit("").lines()[3] == "Welcome back. You've sorted 0 of 12 batches, 0 at par."
+  })
+}
+
+fn refused(message: Str) -> CommandResult {
+  CommandResult { exit_code: 2, stderr: "chutes: {message}\n" }
+}
+
+test "a bad file is refused, and left untouched" with scenarios {
+  (contents, message) = each(
+    (
+      concat(["chutes save 1\n\nbatch 1\nwall c1/ b2/\nbest c1/\nat 13\nend\n"]),
+      "5: This design doesn't sort its batch.",
+    ),
+    (
+      concat(["chutes save 1\nbatch 2\nundo\nundo c1> d2<\nwall c1>\nat 2\nend\n"]),
+      "4: This batch comes with only 1 flap.",
+    ),
+    (
+      concat(["chutes save 1\nbatch 1\nwall c1/ b2/\nbest c1/ b2/\nat 1\n"]),
+      "6: The file stops early. Expected `end` by itself.",
+    ),
+    (concat(["chutes save 1\nat 1\n", [0xff], "\nend\n"]), "3: Expected `end` by itself here."),
+  )
+
+  scenarios.run(main, autostart: false, () => {
+    write_file("game.txt", contents)
+    expect run_command("--save game.txt", input: "batches\n") == refused("game.txt:{message}")
+    expect read_file_bytes("game.txt") == contents
+  })
+}
+
+test "a missing folder isn't created" with scenarios {
+  scenarios.run(main, autostart: false, () => {
+    expect run_command("--save nowhere/game.txt", input: "c1/\n")
+      == refused("nowhere/game.txt: no such file or folder")
+  })
+}
+
+test "opening a game doesn't write its file, and nor does a line that changes nothing"
+    with scenarios {
+  scenarios.run(main, autostart: false, () => {
+    // A save would tidy this.
+    untidy = "chutes save 1\n\nbatch 1\nwall b2/ c1/\nbest c1/ b2/\nat 1\nend"
+    write_file("game.txt", untidy)
+    _ = sit(
+      "c1/\nf1/\nremove a1\nundo\nbest\nrun\nplay 1\nplay 0\nshow\nhint\ndrop 1\noops\nquit\n"
+    )
+    expect read_file("game.txt") == untidy
+
+    _ = sit("next\n")
+    expect read_file("game.txt")
+      == "chutes save 1\nbatch 1\nwall c1/ b2/\nbest c1/ b2/\nat 2\nend\n"
+  })
 }

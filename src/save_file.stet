@@ -5,7 +5,10 @@
 import file_details
 import io
 
-pub type Clash = in_use | replaced
+pub table Clash | message: Str {
+  in_use        | "in use by another game"
+  replaced      | "another file has taken its place"
+}
 
 pub type SaveFile { path: Path, locked: io.File }
 

@@ -252,3 +252,23 @@ test "opening a game doesn't write its file, and nor does a line that changes no
       == "chutes save 1\nbatch 1\nwall c1/ b2/\nbest c1/ b2/\nat 2\nend\n"
   })
 }
+
+test "stopping after any line and coming back changes no later reply" (seed: Int) with scenarios {
+  set_time_limit(120s)
+  var rng = random.new(seed), model = Sitting()
+  scenarios.run(main, autostart: false, () => {
+    _ = sit("")
+    for _ in 0..20 {
+      var input = ""
+      var wanted = "{greeting}\nWelcome back. {model.standing()}\n\n{model.play(model.at + 1)}\n\n"
+      for _ in 0..rng.below(15) {
+        (line, reply) = random_turn(edit rng, edit model)
+        input.add("{line}\n")
+        wanted.add("{reply}\n\n")
+      }
+
+      expect sit(input) == wanted
+      expect read_file("game.txt") == model.as_saved()
+    }
+  })
+}

@@ -197,3 +197,17 @@ pub fn Sitting.deal(edit self, puzzle: Puzzle) -> Text {
   if at == @desks.size { @desks.push(Desk { puzzle }) }
   @play(at + 1)
 }
+
+// What the file should hold, with `--save`.
+pub fn Sitting.as_saved(self) -> Text {
+  var lines: List<Text> = ["chutes save 1"]
+  for at, desk in @desks {
+    if at < 12 and desk == Desk { puzzle: desk.puzzle } { continue }
+    lines.push(if at < 12 { "batch {at + 1}" } else { desk.puzzle.title.lower_ascii() })
+    lines.append(desk.past.map(design => "undo {as_typed(design)}"))
+    lines.push("wall {as_typed(desk.design)}")
+    if desk.best is some(best) { lines.push("best {as_typed(best)}") }
+  }
+
+  lines.map(line => "{line.trim_end()}\n").join("") + "at {@at + 1}\nend\n"
+}

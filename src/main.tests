@@ -1,6 +1,8 @@
 // These tests run the real main on a simulated machine.
 import random { Rng }
-import server/scenarios { CommandResult, read_file, read_file_bytes, run_command, write_file }
+import server/scenarios {
+  CommandResult, HostProcess, read_file, read_file_bytes, run_command, start_command, write_file,
+}
 import ./expected { name }
 import ./parts { Cell, Design, Part }
 import ./sitting { Desk, Sitting, as_typed }
@@ -270,5 +272,105 @@ test "stopping after any line and coming back changes no later reply" (seed: Int
       expect sit(input) == wanted
       expect read_file("game.txt") == model.as_saved()
     }
+  })
+}
+
+// Types lines into a game that's running, and waits for some words of the reply.
+fn tell(game: HostProcess, lines: Str, awaited: Str) {
+  game.type_text(lines)
+  expect scenarios.becomes_true(5s, () => game.stdout().contains(awaited))
+}
+
+test "a save that fails stops the game, in place of the reply" with scenarios {
+  scenarios.run(main, autostart: false, () => {
+    game = start_command("--save game.txt")
+    tell(game, "c1/\n", "Fitted: 1")
+    scenarios.set_disk_fault(:full)
+    game.type_text("show\nb2/\nshow\n")
+    expect game.wait_for_exit(5s) == 2
+    scenarios.set_disk_fault(:ok)
+
+    expect game.stdout() == sit("c1/\nshow\n", "")
+    expect game.stderr() == "chutes: game.txt: the disk is full\n"
+    expect read_file("game.txt") == "chutes save 1\nbatch 1\nundo\nwall c1/\nat 1\nend\n"
+  })
+}
+
+test "whatever stops the game, its file opens with every change that was shown" with scenarios {
+  set_time_limit(120s)
+
+  // The game before any line, and then after each.
+  stages = [
+    "at 1",
+    "batch 1\nundo\nwall c1/ b2/\nat 1",
+    "batch 1\nundo\nwall c1/ b2/\nbest c1/ b2/\nat 1",
+    "batch 1\nwall\nbest c1/ b2/\nat 1",
+  ].map(lines => "chutes save 1\n{lines}\nend\n")
+
+  scenarios.run(main, autostart: false, () => {
+    shown = simulate(() => {
+      game = start_command(
+        "--save game.txt",
+        piped_input: "c1/ b2/\nrun\nundo\n".bytes,
+        has_terminal: true,
+      )
+      _ = game.wait_for_exit(1h)
+      game.stdout()
+    })
+
+    // Each reply has one of these, and so does the welcome.
+    answered = max(shown.count("Fitted: ") + shown.count("Sorted!") - 1, 0)
+    _ = sit("")
+    kept = read_file("game.txt") else panic("no file")
+    expect stages[answered..].first_items(2).has(kept)
+  })
+}
+
+test "a second game is refused until the first has ended, however it ends" with scenarios {
+  is_killed = each(false, true)
+  scenarios.run(main, autostart: false, () => {
+    first = start_command("--save game.txt")
+    for (lines, awaited) in [("", "Fitted: 0"), ("c1/ b2/\nrun\n", "Sorted!")] {
+      tell(first, lines, awaited)
+      expect run_command("--save game.txt", input: "next\n")
+        == refused("game.txt: in use by another game")
+    }
+
+    _ = sit("next\n", "--save other.txt")
+    if is_killed { first.signal(:kill) } else { first.type_text("quit\n") }
+    expect first.wait_for_exit(5s) is not none
+    expect sit("").lines()[3] == "Welcome back. You've sorted 1 of 12 batches, 1 at par."
+  })
+}
+
+test "two games that start at once keep each other's scores" with scenarios {
+  set_time_limit(120s)
+  scenarios.run(main, autostart: false, () => {
+    scenarios.check_concurrent(
+      "--save game.txt",
+      "--save game.txt",
+      busy: ["in use"],
+      first_input: "play 1\nc1/ b2/\nrun\n",
+      second_input: "play 2\nc1> d2\\\nrun\n",
+    )
+  })
+}
+
+test "other games can't get in while the first is saving" with scenarios {
+  set_time_limit(120s)
+  scenarios.run(main, autostart: false, () => {
+    first = start_command("--save game.txt")
+    tell(first, "", "Fitted: 0")
+    simulate(only: [], () => {
+      others = List.filled_by(2, _ => start_command("--save game.txt", piped_input: "next\n".bytes))
+      first.type_text("c1/\nb2/\nrun\n")
+      for other in others {
+        expect other.wait_for_exit(1h) == 2 and other.stderr().contains("in use")
+      }
+    })
+
+    tell(first, "", "Sorted!")
+    first.close_input()
+    expect first.wait_for_exit(5s) == 0
   })
 }

@@ -4,6 +4,7 @@
 // beside it would need the limits in package.stet to allow every folder.
 import file_details
 import io
+import system
 
 pub table Clash | message: Str {
   in_use        | "in use by another game"
@@ -45,7 +46,7 @@ pub fn SaveFile.write(edit self, text: Str) {
 // This locks the new file before it takes the name. After `io.save`, another game could get in
 // first.
 fn save_locked(folder: io.Folder, name: Str, text: Str) -> io.File {
-  draft = match take Disk.draft(folder.handle, name, :writable, 0o666) {
+  draft = match take Disk.draft(folder.handle, system.raw_name_bytes(name), :writable, 0o666) {
     :ok(handle) => io.File.of(handle, name)
     :failed(reason) => fail folder.error(name, reason)
   }

@@ -36,6 +36,11 @@ expect_refusal keys ': '
 expect_refusal nowhere/game.txt ': no such file or folder'
 [ ! -e nowhere ]
 
+# A file's name needn't be UTF-8.
+latin1=$(printf 'caf\351')
+echo next | "$PROGRAM" --save "$latin1" > out
+grep -qx 'at 2' "$latin1"
+
 head -c 10000000 /dev/zero > zeros
 expect_refusal zeros ':1: '
 

@@ -107,6 +107,11 @@ fn read_board(edit lines: Lines, take puzzle: Puzzle) -> Board {
 }
 
 fn read_numbered(edit lines: Lines) -> List<Board> {
+  claim if succeeds {
+    result.size == campaign.puzzles.size
+      and every at, puzzle in campaign.puzzles { identical(result[at].puzzle, puzzle) }
+  }
+
   var boards = campaign.puzzles.map(puzzle => Board(puzzle)), previous = 0
   while lines.next_if("batch") is some(line) {
     number = line.one_number()
@@ -142,6 +147,22 @@ fn read_surprises(edit lines: Lines) -> List<Board> {
 
 // Each line is judged before the next, so that a failure names the first that's at fault.
 pub fn decode(text: Str) -> Game {
+  // No file gives a wall that couldn't have been built, or a score that couldn't have been earned.
+  claim if succeeds {
+    every board in result.boards {
+      batch = board.puzzle.batch
+      batch.allows(board.design)
+        and every design in board.earlier { batch.allows(design) }
+        and if board.best is some(best) { batch.allows(best) and outcome.sorts(batch, best) }
+    }
+  }
+
+  // Nor can it swap a numbered batch for an easier one.
+  claim if succeeds {
+    result.boards.size >= campaign.puzzles.size
+      and every at, puzzle in campaign.puzzles { identical(result.boards[at].puzzle, puzzle) }
+  }
+
   var lines = Lines(text)
   header = lines.next()
   if header.keyword != "chutes" or header.words is not ["save", "1"] {

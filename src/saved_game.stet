@@ -12,6 +12,10 @@ pub type SavedGame {
 }
 
 pub fn SavedGame.open(path: Path) -> SavedGame {
+  // A file with anything in it isn't saved over, whether it's good or bad.
+  claim before SaveFile.write(_, _) { last SaveFile.read returned found and found.is_empty() }
+  claim if succeeds { result.kept == encode(result.game) }
+
   var file = SaveFile.open(path)
   contents = file.read()
   is_resumed = not contents.is_empty()
@@ -24,6 +28,14 @@ pub fn SavedGame.open(path: Path) -> SavedGame {
 pub fn SavedGame.welcome(self) -> Text { @game.welcome(@is_resumed) }
 
 pub fn SavedGame.respond(edit self, order: Command) -> Text {
+  // There's no reply until the game is in the file, and no save unless the game has changed.
+  claim if succeeds { @kept == encode(@game) }
+  claim if @kept != old @kept {
+    last SaveFile.write(_, written) returned _ and written == @kept
+  }
+
+  claim if encode(@game) == old @kept { SaveFile.write never called }
+
   reply = @game.respond(order)
   text = encode(@game)
   if text != @kept {

@@ -1,7 +1,10 @@
 # Notes
 
 ## Open questions
-None.
+- What should a shorter surprise do when it can't be sorted? The ticket allows any count from 4 to
+  16, with the full batch's supply. But a pocket only lets go of pairs, so for about 1 seed and count
+  in 26, such as `surprise 5 7`, no design sorts the envelopes. Rule 3 outranks the ticket, so just
+  those are refused. Dealing them would take other parts or other envelopes than the ticket gives.
 
 ## Rules that must always hold
 1. No envelope is lost or doubled. Each ends in one sack, in one pocket or on the floor, and the
@@ -23,6 +26,9 @@ None.
 13. No file, however it's been edited, gives me a wall that I couldn't have built, or a score for a
     design that doesn't sort its batch.
 14. Two games at once never overwrite each other's scores.
+15. A seed and a count always give the same batch, and a seed alone gives the batch that it always
+    has.
+16. Work on one length of a surprise never changes the wall or the best of another.
 
 ## Other rules
 - The envelope that knocks a pocket loose falls ahead of the one that was held, and leaves the pocket
@@ -47,8 +53,15 @@ None.
   none of that kind, whichever way either points. If I lack nothing, it names the first part, in the
   same order and of any kind, that stands where that design has none.
 - Batches can be played in any order, and each keeps its own wall, undo steps and best score.
-- A surprise has 16 envelopes and a par of 5 to 8, and joins the end of the list of batches. Naming a
-  seed that has been dealt goes back to its batch. `surprise` alone always takes a seed that hasn't.
+- A full surprise has 16 envelopes and a par of 5 to 8. A shorter one has its wall, sacks and supply,
+  and its first 4 to 15 envelopes. Its par is its own, which may be 0, or above the full batch's.
+- Each seed and count is a batch of its own, which joins the end of the list. Naming one that has been
+  dealt goes back to it, and a count of 16 is the same as none. `surprise` alone deals a full batch,
+  from a seed that hasn't been dealt at any length.
+- A count that's a whole number out of range, however long, changes nothing, and I'm told the range.
+  So does one whose envelopes can't be sorted with the supply, and I'm told to try another.
+- At a par of 0, running the bare wall scores 0, and "Your design: " has nothing after it. FILE keeps
+  that best as a `best` line with no parts.
 - A mistyped line gets advice on standard output, and the game goes on. `quit` or the end of the
   input exits with 0. A wrong argument, or input that can't be read, exits with 2.
 - A closed pipe ends the game quietly, with 141. If other output is lost, as on a full disk, the game
@@ -60,6 +73,8 @@ None.
 - A save leaves out each numbered batch that has no parts, undo steps or best.
 - In FILE, a line's first word is in lower case. Parts and numbers are read as they are when typed,
   so `B2u` and `+7` will do, and a tab is a space. A byte-order mark at the start is ignored.
+- In FILE, a shorter surprise's heading has its count. A count of 16 is read, but never written. A
+  heading is at fault if its count is out of range, or its batch can't be sorted or was given before.
 - An `undo` line that's the same as the next wall is kept, as a step of its own.
 - A bad file's LINE is the first at fault, counting blank ones, or the one after the last if the file
   stops early. A missing line is blamed on the one that stands in its place.

@@ -19,6 +19,9 @@ expect_text '4 on the floor'
 seq 1 3000 | sed 's/^/surprise /' | { cat; echo quit; } | "$PROGRAM" > out
 expect_text '0 of 3012 batches'
 
+# A seed's batch must never change, since save files name it by that alone.
+[ "$(grep -E '^(==|Hopper|Sacks|Fitted)|V$|__' out | cksum)" = '1834391735 687238' ]
+
 "$PROGRAM" --help > out
 expect_text usage
 

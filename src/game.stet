@@ -9,7 +9,7 @@ import ./outcome
 import ./parts { Cell }
 import ./picture
 import ./report
-import ./surprise
+import ./surprise { Request }
 import ./tracing
 
 pub type Game { pub readonly boards: List<Board>, pub readonly current: Size = 0 }
@@ -104,7 +104,7 @@ pub fn Game.respond(edit self, order: Command) -> Text {
     :play(number) => @current == if 1 <= number <= @boards.size { number - 1 } else { old @current }
     :next => @current == min(old @current + 1, @boards.size - 1)
     :surprise(seed) => if seed is some(named) {
-      @boards[@current].puzzle.title == surprise.title(named)
+      @boards[@current].puzzle.title == Request { seed: named }.title()
     }
     else => @current == old @current
   }
@@ -201,7 +201,7 @@ fn Game.play(edit self, number: Int) -> Text {
 }
 
 fn Game.find_surprise(self, seed: Int) -> Size? {
-  title = surprise.title(seed)
+  title = Request { seed }.title()
   @boards.find_where(board => board.puzzle.title == title)
 }
 

@@ -9,12 +9,27 @@ import ./solver
 
 const rows = 6
 const columns = 7
-const batch_size = 16
+pub const least_size = 4
+pub const full_size = 16
 const least_par = 5
 const most_parts = 8  // Each one more makes the solver several times slower.
 
+pub type Count = Int where least_size <= it <= full_size
+
+// Names one batch: the first `count` envelopes of a seed's surprise.
+pub data Request { seed: Int, count: Count = full_size }
+
+pub fn Request.title(self) -> Text {
+  if @count == full_size { "Surprise {@seed}" } else { "Surprise {@seed} ({@count} envelopes)" }
+}
+
+// The command that deals it, which is also its heading in a save file.
+pub fn Request.line(self) -> Text {
+  if @count == full_size { "surprise {@seed}" } else { "surprise {@seed} {@count}" }
+}
+
 fn random_design(edit rng: Rng, hopper: Int) -> Design {
-  var design = Design(), fall = machine.from_hopper(hopper, batch_size)
+  var design = Design(), fall = machine.from_hopper(hopper, full_size)
   for _ in 0..rows {
     for cell in machine.busy_cells(fall.falling) {
       if 0 <= cell.column < columns and design.size < most_parts and rng.chance(0.7) {
@@ -32,10 +47,10 @@ fn random_design(edit rng: Rng, hopper: Int) -> Design {
 fn random_batch(edit rng: Rng) -> Batch? {
   hopper = columns / 2 - 1 + rng.below(3)
   design = random_design(edit rng, hopper)
-  fall = machine.drop(design, hopper, rows, batch_size)
+  fall = machine.drop(design, hopper, rows, full_size)
   landings = fall.falling.sorted_by(each => each.envelope).map(each => each.cell.column)
   if not fall.held.is_empty() or landings.any(column => not 0 <= column < columns) { return none }
-  period = try [2, 4, 8].first_where(n => landings[n..] == landings[..batch_size - n])
+  period = try [2, 4, 8].first_where(n => landings[n..] == landings[..full_size - n])
   if period == 2 { return none }
 
   var towns = Town.all.map(town => town), sacks = List<Town?>.filled(columns, none)
@@ -47,7 +62,7 @@ fn random_batch(edit rng: Rng) -> Batch? {
   Batch {
     wall: Wall { rows, hopper, sacks },
     pattern: landings[..period].filter_map(column => sacks[column]),
-    size: batch_size,
+    size: full_size,
     supply: Supply {
       slides: used(design, :slide) + 2,
       flaps: used(design, :flap),
@@ -62,10 +77,21 @@ pub fn invent(seed: Int) -> Puzzle {
     batch = random_batch(edit rng) else continue
     solution = solver.smallest_design(batch) else panic("the machine that made a batch sorts it")
     if solution.size < least_par { continue }
-    story = "More guests! `surprise {seed}` deals this batch again."
-    return Puzzle.checked(title(seed), story, batch, solution, seed)
-      else panic("the solver was wrong")
+    return puzzle_for(Request { seed }, batch, solution)
   }
 }
 
-pub fn title(seed: Int) -> Text { "Surprise {seed}" }
+// Returns none if no design sorts so few envelopes. That can happen because a pocket only lets go
+// of pairs, so a design that sorts the full batch may be left holding one.
+pub fn deal(request: Request) -> Puzzle? {
+  full = invent(request.seed)
+  if request.count == full_size { return full }
+  batch = Batch { ..full.batch, size: request.count }
+  puzzle_for(request, batch, try solver.smallest_design(batch))
+}
+
+fn puzzle_for(request: Request, take batch: Batch, take solution: Design) -> Puzzle {
+  story = "More guests! `{request.line()}` deals this batch again."
+  Puzzle.checked(request.title(), story, batch, solution, request.seed)
+    else panic("the solver was wrong")
+}

@@ -6,7 +6,7 @@ import ./game { Game, explain }
 import ./outcome
 import ./parts { Design }
 import ./puzzle { Puzzle }
-import ./surprise
+import ./surprise { Request }
 
 pub data Fault { line_number: Int, reason: Text }
 
@@ -22,7 +22,7 @@ pub fn encode(game: Game) -> Text {
   var text = "chutes save 1\n"
   for at, board in game.boards {
     match board.puzzle.seed {
-      some(seed) => text.add("surprise {seed}\n")
+      some(seed) => text.add(Request { seed, count: board.puzzle.batch.size }.line() + "\n")
       none if is_untouched(board) => continue
       none => text.add("batch {at + 1}\n")
     }
@@ -53,6 +53,15 @@ fn Line.is_not(self, wanted: Str) -> Fault {
 fn Line.one_number(self) -> Int {
   if @words is [word] and word.to_int() is some(number) { return number }
   fail @fault("`{@keyword}` takes one whole number.")
+}
+
+fn Line.request(self) -> Request {
+  surprise.parse_request(@words.map(word => word[..])) catch mistake {
+    fail @fault(match mistake {
+      :malformed => "`surprise` takes one or two whole numbers."
+      :out_of_range => surprise.count_range
+    })
+  }
 }
 
 fn Line.design(self, batch: Batch) -> Design {
@@ -134,12 +143,14 @@ fn read_numbered(edit lines: Lines) -> List<Board> {
 fn read_surprises(edit lines: Lines) -> List<Board> {
   var boards = List<Board>()
   while lines.next_if("surprise") is some(line) {
-    seed = line.one_number()
-    if boards.any(board => board.puzzle.seed == seed) {
-      fail line.fault("Surprise {seed} is given twice.")
+    request = line.request()
+    title = request.title()
+    if boards.any(board => board.puzzle.title == title) {
+      fail line.fault("{title} is given twice.")
     }
 
-    boards.push(read_board(edit lines, surprise.invent(seed)))
+    puzzle = surprise.deal(request) else fail line.fault(request.cannot_be_sorted())
+    boards.push(read_board(edit lines, puzzle))
   }
 
   boards

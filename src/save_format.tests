@@ -75,6 +75,35 @@ test "an undo step that changes nothing is kept" {
   expect encode(decode(text)) == text
 }
 
+test "each length of a surprise has its own heading and its own work" {
+  text = """
+    chutes save 1
+    surprise 7 4
+    undo
+    wall c1> b2/ d2<
+    best c1> b2/ d2<
+    surprise 7
+    wall a1/
+    surprise 7 15
+    wall
+    surprise 42 5
+    wall
+    best
+    at 14
+    end
+
+    """
+
+  game = decode(text)
+  expect game.boards[12..].map(board => board.puzzle.batch.size) == [4, 16, 15, 5]
+  expect encode(game) == text
+}
+
+test "a count of 16 is read, but never written" {
+  expect encode(decode("chutes save 1\nsurprise 7 16\nwall\nat 13\nend\n"))
+    == "chutes save 1\nsurprise 7\nwall\nat 13\nend\n"
+}
+
 fn complaint(text: Str) -> Text {
   _ = decode(text) catch fault { return "{fault.line_number}: {fault.reason}" }
   "accepted"
@@ -107,7 +136,12 @@ test "a bad file is refused at the first line that's at fault" {
     ("at 1|end now", "3: Expected `end` by itself here."),
     ("at 1|end||end", "5: Nothing can come after `end`."),
     ("batch|wall", "2: `batch` takes one whole number."),
-    ("surprise 99999999999999999999|wall", "2: `surprise` takes one whole number."),
+    ("surprise 99999999999999999999|wall", "2: `surprise` takes one or two whole numbers."),
+    ("surprise|wall", "2: `surprise` takes one or two whole numbers."),
+    ("surprise 3 x|wall", "2: `surprise` takes one or two whole numbers."),
+    ("surprise 3 8 2|wall", "2: `surprise` takes one or two whole numbers."),
+    ("surprise 3 3|wall", "2: A surprise has from 4 to 16 envelopes."),
+    ("surprise 3|wall|surprise 3 17|oops", "4: A surprise has from 4 to 16 envelopes."),
     ("at 1 2|end", "2: `at` takes one whole number."),
     ("batch 0|wall", "2: The numbered batches go from 1 to 12."),
     ("batch 13|wall", "2: The numbered batches go from 1 to 12."),
@@ -115,6 +149,14 @@ test "a bad file is refused at the first line that's at fault" {
     ("batch 2|wall|batch 1|wall", "4: Batch 1 can't come after batch 2."),
     ("surprise 3|wall|batch 1|wall", "4: A numbered batch can't come after a surprise."),
     ("surprise 3|wall|surprise 2|wall|surprise 03", "6: Surprise 3 is given twice."),
+    ("surprise 7 16|wall|surprise 7 4|wall|surprise 7|wall", "6: Surprise 7 is given twice."),
+    ("surprise 7 4|wall|surprise 7 +04|wall", "4: Surprise 7 (4 envelopes) is given twice."),
+    (
+      "surprise 5 7|oops",
+      "2: The first 7 envelopes of surprise 5 can't be sorted with its parts. Try another count.",
+    ),
+    ("surprise 7 8|wall|best c1> b2/ d2<", "4: This design doesn't sort its batch."),
+    ("surprise 42 6|wall|best", "4: This design doesn't sort its batch."),
     ("at 0|end", "2: The batches go from 1 to 12."),
     ("at {Int.min_value()}|end", "2: The batches go from 1 to 12."),
     ("surprise 3|wall|at 14|oops", "4: The batches go from 1 to 13."),

@@ -1,5 +1,6 @@
 // Reads a line that the player typed.
 import ./parts { Cell, Design, Kind, Part, Side, parse_cell, parse_fitting }
+import ./surprise { Request }
 
 pub type Command =
   | fit(Design)
@@ -16,7 +17,7 @@ pub type Command =
   | batches
   | play(Int)
   | next
-  | surprise(seed: Int?)
+  | surprise(Request?)
   | help
   | quit
 
@@ -44,6 +45,7 @@ pub const help = """
   Go     batches            list the batches and your scores
          play 3, next       go to another batch
          surprise           make up a batch (`surprise 42` is always the same)
+         surprise 42 8      the same, with only its first 8 envelopes
          help, quit
 
   Start the game with `--save FILE` to keep your work between sittings.
@@ -89,6 +91,15 @@ fn one_number(words: [Str]) -> Int? {
   word.to_int()
 }
 
+fn named_surprise(words: [Str]) -> Request {
+  surprise.parse_request(words) catch mistake {
+    fail match mistake {
+      :malformed => usage("surprise 42")
+      :out_of_range => NotUnderstood { advice: surprise.count_range }
+    }
+  }
+}
+
 // Returns none for a blank line.
 pub fn parse(line: Str) -> Command? {
   lower = line.lower_ascii()
@@ -117,7 +128,7 @@ pub fn parse(line: Str) -> Command? {
     }
     "drop" => :drop(one_number(rest) else fail usage("drop 3"))
     "surprise" if rest.is_empty() => :surprise(none)
-    "surprise" => :surprise(one_number(rest) else fail usage("surprise 42"))
+    "surprise" => :surprise(named_surprise(rest))
     "play" => :play(one_number(rest) else fail usage("play 3"))
     else => {
       fittings = words.filter_map(parse_fitting)

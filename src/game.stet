@@ -103,8 +103,12 @@ pub fn Game.respond(edit self, order: Command) -> Text {
   claim match order {
     :play(number) => @current == if 1 <= number <= @boards.size { number - 1 } else { old @current }
     :next => @current == min(old @current + 1, @boards.size - 1)
-    :surprise(seed) => if seed is some(named) {
-      @boards[@current].puzzle.title == Request { seed: named }.title()
+    :surprise(request) => if request is some(named) {
+      if (old self).find_surprise(named) is none and surprise.deal(named) is none {
+        identical(self, old self)
+      } else {
+        @boards[@current].puzzle.title == named.title()
+      }
     }
     else => @current == old @current
   }
@@ -148,7 +152,7 @@ fn Game.carry_out(edit self, order: Command) -> Text {
     :batches => return @scorecard()
     :play(number) => return @play(number)
     :next => return @play(@current + 2)
-    :surprise(seed) => return @deal(seed else @unused_seed())
+    :surprise(request) => return @deal(request else Request { seed: @unused_seed() })
     :help => return command.help
     :quit => return @standing()
   }
@@ -200,22 +204,31 @@ fn Game.play(edit self, number: Int) -> Text {
   @introduction()
 }
 
-fn Game.find_surprise(self, seed: Int) -> Size? {
-  title = Request { seed }.title()
+fn Game.find_surprise(self, request: Request) -> Size? {
+  title = request.title()
   @boards.find_where(board => board.puzzle.title == title)
+}
+
+fn Game.has_dealt(self, seed: Int) -> Bool {
+  for count in surprise.least_size..=surprise.full_size {
+    if @find_surprise(Request { seed, count }) is not none { return true }
+  }
+
+  false
 }
 
 // It counts on from a seed that's taken, since drawing again could go on for ever.
 fn Game.unused_seed(self) -> Int {
   var seed = Random.below(100_000)
-  while @find_surprise(seed) is not none { seed += 1 }
+  while @has_dealt(seed) { seed += 1 }
   seed
 }
 
-// Goes to a seed's batch, which joins the end of the list if it's new.
-fn Game.deal(edit self, seed: Int) -> Text {
-  if @find_surprise(seed) is some(at) { return @play(at + 1) }
-  @boards.push(Board(surprise.invent(seed)))
+// Goes to a surprise, which joins the end of the list if it's new.
+fn Game.deal(edit self, request: Request) -> Text {
+  if @find_surprise(request) is some(at) { return @play(at + 1) }
+  puzzle = surprise.deal(request) else return request.cannot_be_sorted()
+  @boards.push(Board(puzzle))
   @play(@boards.size)
 }
 

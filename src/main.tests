@@ -193,6 +193,18 @@ test "a file that was written by hand plays like the game that it describes" wit
   })
 }
 
+test "each length of a surprise keeps its own work between sittings" with scenarios {
+  scenarios.run(main, autostart: false, () => {
+    first = "surprise 3 5\ne1/ d2< c3< d4/\nrun\nclear\nsurprise 3 16\nsurprise 3 12\nplay 13\n"
+    expect sit(first) == sit(first, "")
+
+    second = "undo\nhint\nsurprise 3 12\nbatches\nquit\n"
+    expect sit(second)
+      == "{greeting}\nWelcome back. You've sorted 1 of 15 batches, 1 at par.\n\n"
+        + unbroken(first, "play 13\n{second}")
+  })
+}
+
 test "a file that's missing or empty gets a new game at once" with scenarios {
   is_there = each(false, true)
   scenarios.run(main, autostart: false, () => {

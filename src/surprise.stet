@@ -9,8 +9,8 @@ import ./solver
 
 const rows = 6
 const columns = 7
-const least_size = 4
-const full_size = 16
+pub const least_size = 4
+pub const full_size = 16
 const least_par = 5
 const most_parts = 8  // Each one more makes the solver several times slower.
 

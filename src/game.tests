@@ -1,4 +1,5 @@
 import random { Rng }
+import ./surprise { Count }
 
 // Returns the reply to the last line.
 fn Game.enter(edit self, lines: Str) -> Text {
@@ -169,6 +170,20 @@ test "from any wall, each hint is accepted, and they end at par" (seed: Int) {
   }
 
   expect game.standing() == "You've sorted 13 of 13 batches, 13 at par. The wedding is on!"
+}
+
+test "hints end at par at any length, and leave the other lengths alone" (seed: Int, count: Count) {
+  set_time_limit(120s)
+  var game = Game(), rng = random.new(seed)
+  _ = game.enter("surprise {seed} {if count == 16 { 4 } else { 16 }}")
+  game.muddle(edit rng)
+  other = copy game.boards[12]
+
+  // surprise.tests checks that only a batch that can't be sorted is refused.
+  if game.enter("surprise {seed} {count}").contains("can't be sorted") { return }
+  game.muddle(edit rng)
+  expect game.follow_hints().contains("That's par!")
+  expect game.boards[12] == other and game.boards[13].puzzle.batch.size == count
 }
 
 test "the same wall gets the same hint, however it was built" (seed: Int) {

@@ -5,8 +5,9 @@ import server/scenarios {
 }
 import ./expected { name }
 import ./parts { Cell, Design, Part }
+import ./puzzle { Puzzle }
 import ./sitting { Desk, Sitting, as_typed }
-import ./surprise
+import ./surprise { Count, Request }
 
 // Returns what the program prints after its welcome.
 fn replies(input: Str) -> Text {
@@ -53,6 +54,15 @@ test "the end of the input ends a sitting" with scenarios {
 // These seeds have a par of 5, so they're quick to deal as the tests are built.
 const surprises = [2, 3, 5].map(seed => (seed, surprise.invent(seed)))
 
+// 42 5 has a par of 0, and 37 6 can't be sorted.
+const counted_surprises = [(2, 3), (2, 4), (2, 10), (2, 16), (3, 5), (3, 17), (42, 5), (37, 6)].map(
+  ((seed, count)) => (seed, count, first_envelopes(seed, count))
+)
+
+fn first_envelopes(seed: Int, count: Int) -> Puzzle? {
+  surprise.deal(Request { seed, count: try Count.of(count) })
+}
+
 // It's often under the hopper or next to that, and sometimes off the wall.
 fn random_cell(edit rng: Rng, desk: Desk) -> Cell {
   wall = desk.puzzle.batch.wall
@@ -82,6 +92,7 @@ fn random_change(edit rng: Rng, edit desk: Desk) -> (Text, Text) {
 
       (as_typed(fittings), desk.fit(fittings))
     }
+    4 | 5 if desk.puzzle.solution.is_empty() => ("clear", desk.change_to(Map()))
     4 | 5 => (as_typed(desk.puzzle.solution), desk.fit(desk.puzzle.solution))
     6 | 7 => {
       choices = desk.design.keys() + [cell]
@@ -113,6 +124,10 @@ fn random_turn(edit rng: Rng, edit model: Sitting) -> (Text, Text) {
     47 => ("show", desk.show())
     48 => ("help", command.help)
     49 => ("{name(cell)}/ oops", "Write it like this: c1< b2U d2/")
+    50..=52 => {
+      (named, count, puzzle) = counted_surprises[rng.below(counted_surprises.size)]
+      ("surprise {named} {count}", model.deal_first(named, count, puzzle))
+    }
     else => random_change(edit rng, edit desk)
   }
 }

@@ -179,13 +179,15 @@ pub fn Sitting.play(edit self, number: Int) -> Text {
   @at = number - 1
   desk = @desks[@at]
   batch = desk.puzzle.batch
-  round = batch.pattern.map(town => town.initial).join("") + " "
+  round = batch.pattern.map(town => town.initial).join("")
+  var hopper = "{round} ".repeat(batch.size / round.size)
+  if batch.size % round.size > 0 { hopper.add("{round[..batch.size % round.size]} ") }
   towns = batch.wall.sacks.filter_map(sack => sack)
   """
     == {desk.puzzle.title} ==
     {desk.puzzle.story}
 
-    Hopper: {round.repeat(batch.size / batch.pattern.size)}({batch.size} envelopes, leftmost first)
+    Hopper: {hopper}({batch.size} envelopes, leftmost first)
     Sacks:  {towns.map(town => "[{town.initial}] {town.title}").join(", ")}
 
     {desk.show()}
@@ -198,12 +200,25 @@ pub fn Sitting.deal(edit self, puzzle: Puzzle) -> Text {
   @play(at + 1)
 }
 
+// `puzzle` is none if the count is out of range, or its envelopes can't be sorted.
+pub fn Sitting.deal_first(edit self, seed: Int, count: Int, puzzle: Puzzle?) -> Text {
+  if count < 4 or count > 16 { return "A surprise has from 4 to 16 envelopes." }
+  if puzzle is some(dealt) { return @deal(dealt) }
+  "The first {count} envelopes of surprise {seed} can't be sorted with its parts. Try another count."
+}
+
 // What the file should hold, with `--save`.
 pub fn Sitting.as_saved(self) -> Text {
   var lines: List<Text> = ["chutes save 1"]
   for at, desk in @desks {
     if at < 12 and desk == Desk { puzzle: desk.puzzle } { continue }
-    lines.push(if at < 12 { "batch {at + 1}" } else { desk.puzzle.title.lower_ascii() })
+    count = desk.puzzle.batch.size
+    lines.push(match desk.puzzle.seed {
+      none => "batch {at + 1}"
+      some(seed) if count == 16 => "surprise {seed}"
+      some(seed) => "surprise {seed} {count}"
+    })
+
     lines.append(desk.past.map(design => "undo {as_typed(design)}"))
     lines.push("wall {as_typed(desk.design)}")
     if desk.best is some(best) { lines.push("best {as_typed(best)}") }

@@ -120,6 +120,13 @@ pub fn Game.respond(edit self, order: Command) -> Text {
     @boards.size == old @boards.size + 1 and @current == old @boards.size
   }
 
+  // A named surprise that joins the list is the one for that seed and count.
+  claim every board in @boards[old @boards.size..] {
+    if order is :surprise(some(named)) {
+      surprise.deal(named) is some(dealt) and identical(board.puzzle, dealt)
+    }
+  }
+
   // No batch is listed twice.
   claim every board in @boards[old @boards.size..] {
     every before in old @boards { before.puzzle.title != board.puzzle.title }

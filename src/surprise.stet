@@ -23,6 +23,15 @@ pub fn Request.title(self) -> Text {
   if @count == full_size { "Surprise {@seed}" } else { "Surprise {@seed} ({@count} envelopes)" }
 }
 
+// The game finds a surprise by its title, so this is what keeps a seed's lengths apart.
+pub proof fn each_length_has_its_own_title(a: Request, b: Request) {
+  require a.seed == b.seed, a.count != b.count
+
+  claim a.title() != b.title()
+
+  distinct_ints_print_differently(a.count, b.count)
+}
+
 // The command that deals it, which is also its heading in a save file.
 pub fn Request.line(self) -> Text {
   if @count == full_size { "surprise {@seed}" } else { "surprise {@seed} {@count}" }
@@ -111,6 +120,14 @@ pub fn invent(seed: Int) -> Puzzle {
 // Returns none if no design sorts so few envelopes. That can happen because a pocket only lets go
 // of pairs, so a design that sorts the full batch may be left holding one.
 pub fn deal(request: Request) -> Puzzle? {
+  // A count of 16 is the full batch. Any other changes how many envelopes it has, and no more.
+  claim if request.count == 16 { result is some(dealt) and identical(dealt, invent(request.seed)) }
+  claim if result is some(dealt) {
+    dealt.batch == Batch { ..invent(request.seed).batch, size: request.count }
+      and dealt.title == request.title()
+      and dealt.seed == request.seed
+  }
+
   full = invent(request.seed)
   if request.count == full_size { return full }
   batch = Batch { ..full.batch, size: request.count }

@@ -55,9 +55,7 @@ test "the end of the input ends a sitting" with scenarios {
 const surprises = [2, 3, 5].map(seed => (seed, surprise.invent(seed)))
 
 // 42 5 has a par of 0, and 37 6 can't be sorted.
-const counted_surprises = [(2, 3), (2, 4), (2, 10), (2, 16), (3, 5), (3, 17), (42, 5), (37, 6)].map(
-  ((seed, count)) => (seed, count, first_envelopes(seed, count))
-)
+const seeds_and_counts = [(2, 3), (2, 4), (2, 10), (2, 16), (3, 5), (3, 17), (42, 5), (37, 6)]
 
 fn first_envelopes(seed: Int, count: Int) -> Puzzle? {
   surprise.deal(Request { seed, count: try Count.of(count) })
@@ -125,8 +123,8 @@ fn random_turn(edit rng: Rng, edit model: Sitting) -> (Text, Text) {
     48 => ("help", command.help)
     49 => ("{name(cell)}/ oops", "Write it like this: c1< b2U d2/")
     50..=52 => {
-      (named, count, puzzle) = counted_surprises[rng.below(counted_surprises.size)]
-      ("surprise {named} {count}", model.deal_first(named, count, puzzle))
+      (named, count) = seeds_and_counts[rng.below(seeds_and_counts.size)]
+      ("surprise {named} {count}", model.deal_first(named, count, first_envelopes(named, count)))
     }
     else => random_change(edit rng, edit desk)
   }

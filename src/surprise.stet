@@ -121,7 +121,10 @@ pub fn invent(seed: Int) -> Puzzle {
 // of pairs, so a design that sorts the full batch may be left holding one.
 pub fn deal(request: Request) -> Puzzle? {
   // A count of 16 is the full batch. Any other changes how many envelopes it has, and no more.
-  claim if request.count == 16 { result is some(dealt) and identical(dealt, invent(request.seed)) }
+  claim if request.count == 16 {
+    result is some(dealt) and identical(dealt, invent(request.seed))
+  }
+
   claim if result is some(dealt) {
     dealt.batch == Batch { ..invent(request.seed).batch, size: request.count }
       and dealt.title == request.title()

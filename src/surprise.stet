@@ -28,8 +28,6 @@ pub proof fn each_length_has_its_own_title(a: Request, b: Request) {
   require a.seed == b.seed, a.count != b.count
 
   claim a.title() != b.title()
-
-  distinct_ints_print_differently(a.count, b.count)
 }
 
 // The command that deals it, which is also its heading in a save file.

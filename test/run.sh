@@ -6,6 +6,8 @@ expect_text() {
   grep -qF -- "$1" out || { echo "expected '$1', but got: $(tail -n 40 out)"; exit 1; }
 }
 
+batches_sum() { grep -E '^(==|Hopper|Sacks|Fitted)|V$|__' out | cksum; }
+
 printf '%s\n' 'slide c1 left' 'slide b2 left' run next 'c1> d2\' run | "$PROGRAM" > out
 expect_text "You've sorted 2 of 12 batches, 2 at par."
 
@@ -20,7 +22,14 @@ seq 1 3000 | sed 's/^/surprise /' | { cat; echo quit; } | "$PROGRAM" > out
 expect_text '0 of 3012 batches'
 
 # A seed's batch must never change, since save files name it by that alone.
-[ "$(grep -E '^(==|Hopper|Sacks|Fitted)|V$|__' out | cksum)" = '1834391735 687238' ]
+[ "$(batches_sum)" = '1834391735 687238' ]
+
+# Nor must a seed and a count's. Of these 520, 28 can't be sorted, and aren't dealt.
+for seed in $(seq 40); do seq 4 16 | sed "s/^/surprise $seed /"; done |
+  { cat; echo quit; } | "$PROGRAM" > out
+expect_text '0 of 504 batches'
+[ "$(grep -c "can't be sorted" out)" = 28 ]
+[ "$(batches_sum)" = '2809089720 115329' ]
 
 "$PROGRAM" --help > out
 expect_text usage

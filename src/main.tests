@@ -1,8 +1,10 @@
 // These tests run the real main on a simulated machine.
+import io
 import random { Rng }
 import server/scenarios {
   CommandResult, HostProcess, read_file, read_file_bytes, run_command, start_command, write_file,
 }
+import sim
 import ./expected { name }
 import ./parts { Cell, Design, Part }
 import ./puzzle { Puzzle }
@@ -397,5 +399,62 @@ test "other games can't get in while the first is saving" with scenarios {
     tell(first, "", "Sorted!")
     first.close_input()
     expect first.wait_for_exit(5s) == 0
+  })
+}
+
+const win = "next\nc1> d2\\\nrun\n"
+const won = "chutes save 1\nbatch 2\nundo\nwall c1> d2\\\nbest c1> d2\\\nat 2\nend\n"
+
+// Starts a game that makes two changes, and suspends it before one of its file operations while
+// `meanwhile` runs. The caller runs once for each operation. The game is left waiting for a line,
+// unless it has stopped.
+fn suspend_for<T: Owned>(meanwhile: concurrent fn() -> T) -> (HostProcess, T) {
+  most = 120
+  operation = each(1..=most)
+  (game, result) = sim.pause_at_file_operation(
+    operation,
+    1m,
+    () => {
+      started = start_command("--save game.txt")
+      started.type_text("play 1\nc1/\nb2/\n")
+      expect scenarios.becomes_true(2m, () => {
+        started.stdout().contains("Spare: 2 slides.") or started.exit_code() is not none
+      })
+
+      started
+    },
+    _ => meanwhile(),
+  )
+
+  if operation == most { expect result is none }  // So no operation was left out.
+  (game, result else meanwhile())
+}
+
+test "wherever a game is suspended, it never overwrites the score of one that got in"
+    with scenarios {
+  set_time_limit(120s)
+  (is_saved, loss) = (each(false, true), each("removed", "moved away", "emptied"))
+  scenarios.run(main, autostart: false, () => {
+    if is_saved { _ = sit("") }
+    (first, second) = suspend_for(() => {
+      if io.exists("game.txt") {
+        match loss {
+          "removed" => io.remove("game.txt")
+          "moved away" => io.rename("game.txt", "away.txt")
+          else => io.open_to_write("game.txt").resize(0)
+        }
+      }
+
+      run_command("--save game.txt", input: win)
+    })
+
+    first.type_text("run\nquit\n")
+    code = first.wait_for_exit(5s)
+    if second.exit_code == 0 {
+      expect read_file("game.txt")?.contains("best c1> d2\\") == true
+    } else {
+      expect second == refused("game.txt: in use by another game")
+      expect code == 0
+    }
   })
 }

@@ -84,6 +84,8 @@
 - If a save fails, the game names FILE and the reason in place of the reply, and exits with 2. FILE
   holds the game from just before or just after that line.
 - FILE is in use under all of its names. If it's a symbolic link, the game is saved where that leads.
+- While a game is in the middle of a save, even a suspended one, FILE is in use though it's been
+  removed. A game that's refused then may leave an empty FILE, which the first one saves over.
 - If FILE is removed during a game, the next save makes it again. If another file with anything in it
   takes its place, that save fails, since it may hold another game's scores. An edit that's made in
   place during a game is overwritten.

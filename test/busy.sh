@@ -45,3 +45,11 @@ for _ in $(seq 30); do
     stop_busy
   fi
 done
+
+# A file that's moved into place is left alone.
+for _ in $(seq 30); do
+  win other.txt
+  start_busy
+  mv other.txt game.txt
+  expect_win_kept 'another file has taken its place'
+done

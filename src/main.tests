@@ -458,3 +458,32 @@ test "wherever a game is suspended, it never overwrites the score of one that go
     }
   })
 }
+
+// Each of these puts `won` in game.txt as another program would, and returns what the game should
+// say of that.
+fn move_in() -> Text {
+  write_file("other.txt", won)
+  io.rename("other.txt", "game.txt")
+  "another file has taken its place"
+}
+
+test "wherever a game is suspended, it never overwrites what another program put in its file"
+    with scenarios {
+  set_time_limit(120s)
+  is_saved = each(false, true)
+  scenarios.run(main, autostart: false, () => {
+    if is_saved { _ = sit("") }
+    (game, complaint) = suspend_for(() => move_in())
+    game.type_text("run\nquit\n")
+    code = game.wait_for_exit(5s)
+    if game.stdout().contains("Welcome back. You've sorted 1") {
+      // It came before the game had read the file.
+      expect code == 0 and sit("").contains("Welcome back. You've sorted 2")
+    } else {
+      expect read_file("game.txt") == won
+      expect (code, game.stderr()) == (2, "chutes: game.txt: {complaint}\n")
+    }
+
+    expect io.list_names(".").filter(file => file.contains("game")) == ["game.txt"]
+  })
+}

@@ -29,6 +29,8 @@
 15. A seed and a count always give the same batch, and a seed alone gives the batch that it always
     has.
 16. Work on one length of a surprise never changes the wall or the best of another.
+17. A save never replaces contents that this game didn't read or write, apart from the limits that
+    README.md gives.
 
 ## Other rules
 - The envelope that knocks a pocket loose falls ahead of the one that was held, and leaves the pocket

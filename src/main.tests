@@ -405,12 +405,12 @@ test "other games can't get in while the first is saving" with scenarios {
 const win = "next\nc1> d2\\\nrun\n"
 const won = "chutes save 1\nbatch 2\nundo\nwall c1> d2\\\nbest c1> d2\\\nat 2\nend\n"
 
+// More file operations than the game in `suspend_for` makes.
+const most_operations = 120
+
 // Starts a game that makes two changes, and suspends it before one of its file operations while
-// `meanwhile` runs. The caller runs once for each operation. The game is left waiting for a line,
-// unless it has stopped.
-fn suspend_for<T: Owned>(meanwhile: concurrent fn() -> T) -> (HostProcess, T) {
-  most = 120
-  operation = each(1..=most)
+// `meanwhile` runs. The game is left waiting for a line, unless it has stopped.
+fn suspend_for<T: Owned>(operation: Int, meanwhile: concurrent fn() -> T) -> (HostProcess, T) {
   (game, result) = sim.pause_at_file_operation(
     operation,
     1m,
@@ -426,7 +426,7 @@ fn suspend_for<T: Owned>(meanwhile: concurrent fn() -> T) -> (HostProcess, T) {
     _ => meanwhile(),
   )
 
-  if operation == most { expect result is none }  // So no operation was left out.
+  if operation == most_operations { expect result is none }  // So no operation was left out.
   (game, result else meanwhile())
 }
 
@@ -436,7 +436,7 @@ test "wherever a game is suspended, it never overwrites the score of one that go
   (is_saved, loss) = (each(false, true), each("removed", "moved away", "emptied"))
   scenarios.run(main, autostart: false, () => {
     if is_saved { _ = sit("") }
-    (first, second) = suspend_for(() => {
+    (first, second) = suspend_for(each(1..=most_operations), () => {
       if io.exists("game.txt") {
         match loss {
           "removed" => io.remove("game.txt")
@@ -473,7 +473,7 @@ test "wherever a game is suspended, it never overwrites what another program put
   is_saved = each(false, true)
   scenarios.run(main, autostart: false, () => {
     if is_saved { _ = sit("") }
-    (game, complaint) = suspend_for(() => move_in())
+    (game, complaint) = suspend_for(each(1..=most_operations), () => move_in())
     game.type_text("run\nquit\n")
     code = game.wait_for_exit(5s)
     if game.stdout().contains("Welcome back. You've sorted 1") {
@@ -485,5 +485,22 @@ test "wherever a game is suspended, it never overwrites what another program put
     }
 
     expect io.list_names(".").filter(file => file.contains("game")) == ["game.txt"]
+  })
+}
+
+test "on a disk that can't swap files, only a save's rename itself is unguarded" with scenarios {
+  set_time_limit(120s)
+  scenarios.run(main, autostart: false, () => {
+    scenarios.main_host().edit_disk(disk => { disk.supports_swaps = false })
+    var losses = 0
+    for operation in 1..=most_operations {
+      write_file("game.txt", "chutes save 1\nat 1\nend\n")
+      (game, _) = suspend_for(operation, () => move_in())
+      game.close_input()
+      expect game.wait_for_exit(5s) is not none
+      if not sit("").contains("You've sorted 1") { losses += 1 }
+    }
+
+    expect losses == 2  // one for each save
   })
 }

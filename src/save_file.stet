@@ -4,9 +4,13 @@
 // beside it would need the limits in package.stet to allow every folder. That lock can't keep a
 // game out once the file has been removed, so each save also takes a turn at the name, by its
 // draft.
+//
+// Other programs take no turns. So a save swaps its draft with the file, looks at what it took out,
+// and swaps back if that isn't what it meant to replace.
 import file_details
 import io
 import system
+import unix { FileControl, FileInfo }
 
 pub table Clash | message: Str {
   in_use        | "in use by another game"
@@ -15,79 +19,142 @@ pub table Clash | message: Str {
 
 pub type SaveFile { path: Path, locked: io.File }
 
-fn is_at(file: io.File, path: Path) -> Bool {
-  io.stat(path) is some(named) and named.is_same_file(file.stat())
+fn is_same(named: io.Stat?, file: io.File) -> Bool {
+  named is some(found) and found.is_same_file(file.stat())
 }
 
 // Makes an empty file if it's missing.
 pub fn SaveFile.open(take path: Path) -> SaveFile {
-  file = io.open_to_write(path)
-  if file.stat().kind != :file { fail file.error(:not_file) }
-  file.lock(0s) catch io.Error { reason: :busy, .. } { fail Clash.in_use }
+  loop {
+    file = io.open_to_write(path)
+    if file.stat().kind != :file { fail file.error(:not_file) }
+    file.lock(0s) catch io.Error { reason: :busy, .. } { fail Clash.in_use }
 
-  // Another game may have saved since this was opened, and so let go of it.
-  if not is_at(file, path) { fail Clash.in_use }
-  SaveFile { path, locked: file }
+    // It may have been replaced since it was opened, as by a game that then let go of it.
+    if is_same(io.stat(path), file) { return SaveFile { path, locked: file } }
+  }
 }
 
 pub fn SaveFile.read(self) -> List<u8> { @locked.read_all() }
 
 // If the file was moved or removed, another game could have started in its place.
 fn SaveFile.reclaim(edit self) {
-  if is_at(@locked, @path) { return }
+  if is_same(io.stat(@path), @locked) { return }
   again = SaveFile.open(@path)
   if again.locked.size() > 0 { fail Clash.replaced }
   self = again
 }
 
+// If anything happens to the file during the save, this starts again, to find out what.
 pub fn SaveFile.write(edit self, text: Str) {
   loop {
     @reclaim()
+    before = @locked.stat()
     target = file_details.resolve_link(@path)
-    saved = file_details.with_parent(target, (folder, name) => @try_save(folder, name, text))
+    saved = replace_if(target, text, (folder, name) => folder.stat(name) == before)
     @locked = saved else continue
-    return io.sync_parent(target)
+    return
   }
 }
 
-// Returns the new file, or none if the old one no longer has the name.
-fn SaveFile.try_save(self, folder: io.Folder, name: Str, text: Str) -> io.File? {
-  draft = start_draft(folder, name)
-  is_saved = @save_by(draft, folder, name, text) catch e {
-    discard(draft)
-    fail e
-  }
+// Replaces `target` if `is_expected` accepts the file that's there, and returns the new one,
+// locked.
+fn replace_if(
+  target: Path,
+  text: Str,
+  is_expected: fn(io.Folder, Str) -> Bool fails io.Error,
+) -> io.File? {
+  file_details.with_parent(target, (folder, name) => {
+    draft = Draft.start(target, folder, name)
+    is_saved = {
+      draft.fill(text)
+      draft.take_name(candidate => is_expected(folder, candidate))
+    } catch e {
+      draft.discard()
+      fail e
+    }
 
-  if is_saved { return draft }
-  discard(draft)
-  none
+    if is_saved { return take draft.file }
+    draft.discard()
+    none
+  })
 }
 
-fn SaveFile.save_by(self, draft: io.File, folder: io.Folder, name: Str, text: Str) -> Bool {
-  if folder.stat(name) != @locked.stat() { return false }
-  draft.lock(0s)  // Before it takes the name, or another game could get in first.
-  draft.add(text)
-  draft.sync()
-  publish(draft)
-  true
-}
+// A file beside `target`, which is `name` in `folder`, that's to take its place.
+type Draft { file: io.File, target: Path, folder: read io.Folder, name: Str }
 
-// No other game can save under this name until the draft has been published or discarded.
-fn start_draft(folder: io.Folder, name: Str) -> io.File {
+// No other game can save under this name while the draft is beside it.
+fn Draft.start(target: Path, folder: io.Folder, name: Str) -> Draft {
   match take Disk.draft_in_turn(folder.handle, system.raw_name_bytes(name), :writable, 0o666) {
-    :ok(handle) => io.File.of(handle, name)
+    :ok(handle) => Draft { file: io.File.of(handle, name), target, folder, name }
     :failed(:busy) => fail Clash.in_use
     :failed(reason) => fail folder.error(name, reason)
   }
 }
 
 // If this fails, the next save removes it.
-fn discard(draft: io.File) { _ = Disk.unlink(draft.handle) }
+fn Draft.discard(self) { _ = Disk.unlink(@file.handle) }
 
-fn publish(draft: io.File) {
-  match Disk.publish(draft.handle, even_if_canceled: true, stays_open: true) {
-    :done => {}
-    :failed(reason) => fail draft.error(reason)
-    :timed_out | :canceled | :malformed => fail draft.error(:other)
+fn Draft.fill(self, text: Str) {
+  @file.lock(0s)  // Before it takes the name, or another game could get in first.
+  @file.add(text)
+  @file.sync()
+}
+
+// Nothing belongs between a look and the swap or the rename that follows it.
+fn Draft.take_name(self, is_expected: fn(Str) -> Bool fails io.Error) -> Bool {
+  if @own_name() is some(aside) {
+    if not is_expected(@name) { return false }
+    match @swap(aside) {
+      :done => return @settle(aside, is_expected)
+      :failed(:missing) => return false
+      :failed(reason) => fail @file.error(reason)
+      :unsupported => {}
+    }
+  }
+
+  if not is_expected(@name) { return false }
+  @publish()
+  true
+}
+
+// It's none if the system can't say.
+fn Draft.own_name(self) -> Text? {
+  :ok(path) = FileInfo.real_path_of(@file.handle) else return none
+  try path.cut_last('/').1
+}
+
+fn Draft.swap(self, aside: Str) -> FileControl.swap_in {
+  (from, to) = (system.raw_name_bytes(aside), system.raw_name_bytes(@name))
+  FileControl.swap_in(@folder.handle, from, @folder.handle, to)
+}
+
+// Removes the file that a swap has put `aside`, or else puts it back.
+fn Draft.settle(self, aside: Str, is_expected: fn(Str) -> Bool fails io.Error) -> Bool {
+  // The look comes last, so that it sees a write that was under way during the swap.
+  is_saved = {
+    io.sync_parent(@target)
+    is_expected(aside)
+  } catch e {
+    @swap_back(aside)
+    fail e
+  }
+
+  if is_saved { @folder.remove(aside, durable: false) } else { @swap_back(aside) }
+  is_saved
+}
+
+fn Draft.swap_back(self, aside: Str) {
+  // Whatever has taken the draft's place since is newer still.
+  if not is_same(@folder.stat(@name), @file) { return }
+  if @swap(aside) is :failed(reason) and reason != :missing { fail @file.error(reason) }
+  io.sync_parent(@target)
+}
+
+fn Draft.publish(self) {
+  match Disk.publish(@file.handle, even_if_canceled: true, stays_open: true) {
+    :done => io.sync_parent(@target)
+    :failed(reason) => fail @file.error(reason)
+    :timed_out | :canceled | :malformed => fail @file.error(:other)
   }
 }

@@ -459,12 +459,18 @@ test "wherever a game is suspended, it never overwrites the score of one that go
   })
 }
 
-// Each of these puts `won` in game.txt as another program would, and returns what the game should
-// say of that.
-fn move_in() -> Text {
-  write_file("other.txt", won)
+// These two put text in game.txt as another program would, and return what a game should say of it.
+fn move_in(text: Str) -> Text {
+  write_file("other.txt", text)
   io.rename("other.txt", "game.txt")
   "another file has taken its place"
+}
+
+fn write_in_place(text: Str) -> Text {
+  file = io.open_to_write("game.txt")
+  file.resize(0)
+  file.add(text)
+  "changed by another program"
 }
 
 test "wherever a game is suspended, it never overwrites what another program put in its file"
@@ -473,7 +479,7 @@ test "wherever a game is suspended, it never overwrites what another program put
   is_saved = each(false, true)
   scenarios.run(main, autostart: false, () => {
     if is_saved { _ = sit("") }
-    (game, complaint) = suspend_for(each(1..=most_operations), () => move_in())
+    (game, complaint) = suspend_for(each(1..=most_operations), () => move_in(won))
     game.type_text("run\nquit\n")
     code = game.wait_for_exit(5s)
     if game.stdout().contains("Welcome back. You've sorted 1") {
@@ -495,12 +501,26 @@ test "on a disk that can't swap files, only a save's rename itself is unguarded"
     var losses = 0
     for operation in 1..=most_operations {
       write_file("game.txt", "chutes save 1\nat 1\nend\n")
-      (game, _) = suspend_for(operation, () => move_in())
+      (game, _) = suspend_for(operation, () => move_in(won))
       game.close_input()
       expect game.wait_for_exit(5s) is not none
       if not sit("").contains("You've sorted 1") { losses += 1 }
     }
 
     expect losses == 2  // one for each save
+  })
+}
+
+test "a file that's mended while the game waits isn't overwritten" with scenarios {
+  scenarios.run(main, autostart: false, () => {
+    game = start_command("--save game.txt")
+    tell(game, "", "Fitted: 0")
+    mended = "chutes save 1\nat 2\nend\n"
+    _ = write_in_place(mended)
+    game.type_text("show\nc1/\n")
+    expect game.wait_for_exit(5s) == 2
+    expect game.stdout() == sit("show\n", "")
+    expect game.stderr() == "chutes: game.txt: changed by another program\n"
+    expect read_file("game.txt") == mended
   })
 }

@@ -1,4 +1,5 @@
 // These tests run the real main on a simulated machine.
+import file_details
 import io
 import random { Rng }
 import server/scenarios {
@@ -476,10 +477,13 @@ fn write_in_place(text: Str) -> Text {
 test "wherever a game is suspended, it never overwrites what another program put in its file"
     with scenarios {
   set_time_limit(120s)
-  is_saved = each(false, true)
+  (is_saved, is_in_place) = (each(false, true), each(false, true))
   scenarios.run(main, autostart: false, () => {
     if is_saved { _ = sit("") }
-    (game, complaint) = suspend_for(each(1..=most_operations), () => move_in(won))
+    (game, complaint) = suspend_for(each(1..=most_operations), () => {
+      if is_in_place { write_in_place(won) } else { move_in(won) }
+    })
+
     game.type_text("run\nquit\n")
     code = game.wait_for_exit(5s)
     if game.stdout().contains("Welcome back. You've sorted 1") {
@@ -491,6 +495,30 @@ test "wherever a game is suspended, it never overwrites what another program put
     }
 
     expect io.list_names(".").filter(file => file.contains("game")) == ["game.txt"]
+  })
+}
+
+test "wherever a game is suspended, it notices an edit that keeps the file's size and time"
+    with scenarios {
+  set_time_limit(120s)
+  scenarios.run(main, autostart: false, () => {
+    _ = sit("")
+    (game, mended) = suspend_for(each(1..=most_operations), () => {
+      was = io.stat("game.txt") else panic("no file")
+      text = io.read_text("game.txt").replace("at 1", "at 2")
+      _ = write_in_place(text)
+      file_details.set_times("game.txt", was.modified, was.modified)
+      text
+    })
+
+    game.type_text("run\nquit\n")
+    code = game.wait_for_exit(5s)
+    if game.stdout().contains("Both Families") {
+      expect code == 0  // It came before the game had read the file.
+    } else {
+      expect read_file("game.txt") == mended
+      expect (code, game.stderr()) == (2, "chutes: game.txt: changed by another program\n")
+    }
   })
 }
 

@@ -88,6 +88,5 @@
 - FILE is in use under all of its names. If it's a symbolic link, the game is saved where that leads.
 - While a game is in the middle of a save, even a suspended one, FILE is in use though it's been
   removed. A game that's refused then may leave an empty FILE, which the first one saves over.
-- If FILE is removed during a game, the next save makes it again. If another file with anything in it
-  takes its place, that save fails, since it may hold another game's scores. An edit that's made in
-  place during a game is overwritten.
+- Another file with anything in it that takes FILE's place fails a save even if it has the same
+  bytes. An empty one is saved over, unless another game has it.

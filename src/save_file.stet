@@ -15,34 +15,54 @@ import unix { FileControl, FileInfo }
 pub table Clash | message: Str {
   in_use        | "in use by another game"
   replaced      | "another file has taken its place"
+  changed       | "changed by another program"
 }
 
-pub type SaveFile { path: Path, locked: io.File }
+pub type SaveFile {
+  path: Path,
+  locked: io.File,
+  known: List<u8> = [],  // the bytes that were last read or saved
+}
 
 fn is_same(named: io.Stat?, file: io.File) -> Bool {
   named is some(found) and found.is_same_file(file.stat())
 }
 
 // Makes an empty file if it's missing.
-pub fn SaveFile.open(take path: Path) -> SaveFile {
+fn open_locked(path: Path) -> io.File {
   loop {
     file = io.open_to_write(path)
     if file.stat().kind != :file { fail file.error(:not_file) }
     file.lock(0s) catch io.Error { reason: :busy, .. } { fail Clash.in_use }
 
     // It may have been replaced since it was opened, as by a game that then let go of it.
-    if is_same(io.stat(path), file) { return SaveFile { path, locked: file } }
+    if is_same(io.stat(path), file) { return file }
   }
 }
 
-pub fn SaveFile.read(self) -> List<u8> { @locked.read_all() }
+pub fn SaveFile.open(take path: Path) -> SaveFile { SaveFile { locked: open_locked(path), path } }
 
-// If the file was moved or removed, another game could have started in its place.
+pub fn SaveFile.read(edit self) -> List<u8> {
+  @known = @locked.read_all()
+  @known
+}
+
+// A file that's been emptied doesn't count, since it has nothing to lose.
+fn SaveFile.is_changed(self) -> Bool {
+  found = @locked.read_all(@known.size) catch io.Error { reason: :too_large, .. } { return true }
+  not found.is_empty() and found != @known
+}
+
+// Afterward, the locked file is the one at the path, and is empty or holds the known bytes.
 fn SaveFile.reclaim(edit self) {
-  if is_same(io.stat(@path), @locked) { return }
-  again = SaveFile.open(@path)
-  if again.locked.size() > 0 { fail Clash.replaced }
-  self = again
+  if not is_same(io.stat(@path), @locked) {
+    // It was moved or removed, so another game could have started in its place.
+    found = open_locked(@path)
+    if found.size() > 0 { fail Clash.replaced }
+    @locked = found
+  }
+
+  if @is_changed() { fail Clash.changed }
 }
 
 // If anything happens to the file during the save, this starts again, to find out what.
@@ -51,8 +71,14 @@ pub fn SaveFile.write(edit self, text: Str) {
     @reclaim()
     before = @locked.stat()
     target = file_details.resolve_link(@path)
-    saved = replace_if(target, text, (folder, name) => folder.stat(name) == before)
+
+    // The name is looked up last, since that takes no longer for a long game.
+    saved = replace_if(target, text, (folder, name) => {
+      not @is_changed() and folder.stat(name) == before
+    })
+
     @locked = saved else continue
+    @known = copy text.bytes
     return
   }
 }

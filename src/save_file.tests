@@ -8,6 +8,11 @@ fn holding(text: Str) -> SaveFile {
   file
 }
 
+fn opened(path: Path) -> List<u8> {
+  var file = SaveFile.open(path)
+  file.read()
+}
+
 test "a file is in use from its opening, through every save, until it's let go" {
   var first = SaveFile.open("game")
   expect first.read().is_empty()
@@ -16,9 +21,9 @@ test "a file is in use from its opening, through every save, until it's let go" 
     first.write(text)
   }
 
-  expect SaveFile.open("other").read().is_empty()
+  expect opened("other").is_empty()
   _ = take first
-  expect SaveFile.open("game").read() == "two".bytes
+  expect opened("game") == "two".bytes
   expect io.list_names(".") == ["game", "other"]
 }
 
@@ -36,6 +41,7 @@ test "a save goes through a link, and keeps the file's permissions" {
   file_details.chmod("game", 0o640)
   file_details.make_symlink("game", "link")
   var file = SaveFile.open("link")
+  expect file.read() == "one".bytes
   file.write("two")
   expect io.read_text("game") == "two" and file_details.link_target("link") == "game".bytes
   expect file_details.metadata("game", follow: false)?.mode == 0o640
@@ -55,6 +61,27 @@ test "a file that was removed is made again" {
   file.write("two")
   expect io.read_text("game") == "two"
   expect SaveFile.open("game") fails Clash.in_use
+}
+
+test "a file is only saved over if it's empty, or has the bytes that were last read or saved" {
+  (was_read, found) = (each(false, true), each("", "one", "on", "one\n", "One", "old"))
+  io.save("game", if was_read { "one" } else { "old" })
+  var file = SaveFile.open("game")
+  _ = file.read()
+  if not was_read { file.write("one") }
+
+  other = io.open_to_write("game")
+  other.resize(0)
+  other.add(found)
+  if found is "" | "one" {
+    file.write("two")
+    expect io.read_text("game") == "two"
+  } else {
+    expect file.write("two") fails Clash.changed
+    expect io.read_text("game") == found and io.stat("game") == other.stat()
+  }
+
+  expect io.list_names(".") == ["game"]
 }
 
 test "a game that started in place of a removed file isn't overwritten" {

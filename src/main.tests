@@ -552,3 +552,14 @@ test "a file that's mended while the game waits isn't overwritten" with scenario
     expect read_file("game.txt") == mended
   })
 }
+
+test "`quit` saves a game again if its file was removed" with scenarios {
+  scenarios.run(main, autostart: false, () => {
+    game = start_command("--save game.txt")
+    tell(game, win, "Sorted!")
+    io.remove("game.txt")
+    game.type_text("quit\n")
+    expect game.wait_for_exit(5s) == 0
+    expect read_file("game.txt") == won
+  })
+}

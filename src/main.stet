@@ -40,6 +40,11 @@ fn play_unsaved() -> u8 {
 }
 
 fn play_saved(path: Path) -> u8 {
+  // A sitting only ends well by a `quit` that has succeeded.
+  claim if succeeds and result == 0 {
+    last SavedGame.respond(_, order) returned _ and order is :quit
+  }
+
   var game = SavedGame.open(path)
   play(game.welcome(), order => game.respond(order))
 }

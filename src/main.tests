@@ -431,34 +431,8 @@ fn suspend_for<T: Owned>(operation: Int, meanwhile: concurrent fn() -> T) -> (Ho
   (game, result else meanwhile())
 }
 
-test "wherever a game is suspended, it never overwrites the score of one that got in"
-    with scenarios {
-  set_time_limit(120s)
-  (is_saved, loss) = (each(false, true), each("removed", "moved away", "emptied"))
-  scenarios.run(main, autostart: false, () => {
-    if is_saved { _ = sit("") }
-    (first, second) = suspend_for(each(1..=most_operations), () => {
-      if io.exists("game.txt") {
-        match loss {
-          "removed" => io.remove("game.txt")
-          "moved away" => io.rename("game.txt", "away.txt")
-          else => io.open_to_write("game.txt").resize(0)
-        }
-      }
-
-      run_command("--save game.txt", input: win)
-    })
-
-    first.type_text("run\nquit\n")
-    code = first.wait_for_exit(5s)
-    if second.exit_code == 0 {
-      expect read_file("game.txt")?.contains("best c1> d2\\") == true
-    } else {
-      expect second == refused("game.txt: in use by another game")
-      expect code == 0
-    }
-  })
-}
+// It includes any draft that's been left beside the file.
+fn files_of_game() -> List<Text> { io.list_names(".").filter(file => file.contains("game")) }
 
 // These two put text in game.txt as another program would, and return what a game should say of it.
 fn move_in(text: Str) -> Text {
@@ -472,6 +446,43 @@ fn write_in_place(text: Str) -> Text {
   file.resize(0)
   file.add(text)
   "changed by another program"
+}
+
+type Mishap = nothing | rewritten | removed | moved_away | emptied | empty_moved_in
+
+// None of these gives game.txt anything that the game didn't write.
+fn Mishap.happen(self) {
+  text = read_file("game.txt") else return
+  match self {
+    :nothing => {}
+    :rewritten => _ = write_in_place(text)
+    :removed => io.remove("game.txt")
+    :moved_away => io.rename("game.txt", "away.txt")
+    :emptied => _ = write_in_place("")
+    :empty_moved_in => _ = move_in("")
+  }
+}
+
+test "wherever a game is suspended, it never overwrites the score of one that got in"
+    with scenarios {
+  set_time_limit(120s)
+  (is_saved, mishap) = (each(false, true), each(Mishap.all))
+  scenarios.run(main, autostart: false, () => {
+    if is_saved { _ = sit("") }
+    (first, second) = suspend_for(each(1..=most_operations), () => {
+      mishap.happen()
+      run_command("--save game.txt", input: win)
+    })
+
+    first.type_text("run\nquit\n")
+    code = first.wait_for_exit(5s)
+    if second.exit_code == 0 {
+      expect read_file("game.txt")?.contains("best c1> d2\\") == true
+    } else {
+      expect second == refused("game.txt: in use by another game")
+      expect code == 0
+    }
+  })
 }
 
 test "wherever a game is suspended, it never overwrites what another program put in its file"
@@ -494,7 +505,7 @@ test "wherever a game is suspended, it never overwrites what another program put
       expect (code, game.stderr()) == (2, "chutes: game.txt: {complaint}\n")
     }
 
-    expect io.list_names(".").filter(file => file.contains("game")) == ["game.txt"]
+    expect files_of_game() == ["game.txt"]
   })
 }
 
@@ -561,5 +572,47 @@ test "`quit` saves a game again if its file was removed" with scenarios {
     game.type_text("quit\n")
     expect game.wait_for_exit(5s) == 0
     expect read_file("game.txt") == won
+  })
+}
+
+fn end_sitting(game: HostProcess, by_quit: Bool) -> Int? {
+  if by_quit { game.type_text("quit\n") } else { game.close_input() }
+  game.wait_for_exit(5s)
+}
+
+test "whenever its file is lost, a game goes on, and ends with every change in it" with scenarios {
+  set_time_limit(120s)
+  (mishap, by_quit) = (each(Mishap.all), each(false, true))
+  scenarios.run(main, autostart: false, () => {
+    (game, _) = suspend_for(each(1..=most_operations), () => mishap.happen())
+    expect (end_sitting(game, by_quit), game.stderr()) == (0, "")
+    expect read_file("game.txt")
+      == "chutes save 1\nbatch 1\nundo\nundo c1/\nwall c1/ b2/\nat 1\nend\n"
+    expect files_of_game() == ["game.txt"]
+  })
+}
+
+test "a game that can't be left in its file ends as a failed save does" with scenarios {
+  (trouble, by_quit) = (each(0..3), each(false, true))
+  scenarios.run(main, autostart: false, () => {
+    game = start_command("--save game.txt")
+    tell(game, "c1/\n", "Fitted: 1")
+    complaint = match trouble {
+      0 => move_in(won)
+      1 => write_in_place(won)
+      else => {
+        _ = write_in_place("")
+        scenarios.set_disk_fault(:full)
+        "the disk is full"
+      }
+    }
+
+    left = read_file("game.txt")
+    game.type_text("hint\n")
+    expect end_sitting(game, by_quit) == 2
+    scenarios.set_disk_fault(:ok)
+    expect game.stdout() == sit("c1/\nhint\n", "")
+    expect game.stderr() == "chutes: game.txt: {complaint}\n"
+    expect read_file("game.txt") == left
   })
 }

@@ -31,6 +31,7 @@
 16. Work on one length of a surprise never changes the wall or the best of another.
 17. A save never replaces contents that this game didn't read or write, apart from the limits that
     README.md gives.
+18. When a game exits with 0, FILE holds every change that I was shown.
 
 ## Other rules
 - The envelope that knocks a pocket loose falls ahead of the one that was held, and leaves the pocket
@@ -71,7 +72,8 @@
 - A FILE that's missing or has no bytes gets a new game at once. Any other game, even one that I
   haven't touched, opens with "Welcome back. " and what `quit` would say. Coming back scores nothing.
 - A change is saved before its reply is printed. Going to another batch is a change. Opening a saved
-  game doesn't write FILE, and nor does a line that changes nothing, however FILE is laid out.
+  game doesn't write FILE, and nor does a line that changes nothing, however FILE is laid out. Only
+  `quit`, of those lines, looks at FILE, and it saves first if that's missing or empty.
 - A save leaves out each numbered batch that has no parts, undo steps or best.
 - In FILE, a line's first word is in lower case. Parts and numbers are read as they are when typed,
   so `B2u` and `+7` will do, and a tab is a space. A byte-order mark at the start is ignored.

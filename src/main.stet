@@ -22,7 +22,11 @@ fn play<E>(welcome: Str, respond: fn(Command) -> Text fails E) -> u8 {
   var input = io.stdin()
   say(welcome)
   loop {
-    line = (input.read_line() catch e { return io.report(2, "chutes: {e}") }) else return 0
+    line = (input.read_line() catch e { return io.report(2, "chutes: {e}") }) else {
+      _ = respond(:quit)  // The end of the input is a `quit` whose reply isn't shown.
+      return 0
+    }
+
     parsed = command.parse(line.utf8_lossy()) catch mistake {
       say(mistake.advice)
       continue

@@ -65,6 +65,12 @@ fn SaveFile.reclaim(edit self) {
   if @is_changed() { fail Clash.changed }
 }
 
+// Returns false if the file is missing or empty, and fails as a save would if it's someone else's.
+pub fn SaveFile.is_intact(edit self) -> Bool {
+  @reclaim()
+  @locked.read_all() == @known
+}
+
 // If anything happens to the file during the save, this starts again, to find out what.
 pub fn SaveFile.write(edit self, text: Str) {
   loop {

@@ -28,17 +28,25 @@ pub fn SavedGame.open(path: Path) -> SavedGame {
 pub fn SavedGame.welcome(self) -> Text { @game.welcome(@is_resumed) }
 
 pub fn SavedGame.respond(edit self, order: Command) -> Text {
-  // There's no reply until the game is in the file, and no save unless the game has changed.
+  // There's no reply until the game is in the file.
   claim if succeeds { @kept == encode(@game) }
   claim if @kept != old @kept {
     last SaveFile.write(_, written) returned _ and written == @kept
   }
 
-  claim if encode(@game) == old @kept { SaveFile.write never called }
+  claim if succeeds and order is :quit {
+    last SaveFile.is_intact returned true
+      or (last SaveFile.write(_, written) returned _ and written == @kept)
+  }
+
+  // There's no save unless the game has changed, or `quit` has found it gone from the file.
+  claim if encode(@game) == old @kept {
+    SaveFile.write never called or (order is :quit and last SaveFile.is_intact returned false)
+  }
 
   reply = @game.respond(order)
   text = encode(@game)
-  if text != @kept {
+  if text != @kept or (order is :quit and not @file.is_intact()) {
     @file.write(text)
     @kept = text
   }

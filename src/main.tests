@@ -616,3 +616,12 @@ test "a game that can't be left in its file ends as a failed save does" with sce
     expect read_file("game.txt") == left
   })
 }
+
+test "a game in a folder that can't be written is refused at the start" with scenarios {
+  scenarios.run(main, autostart: false, () => {
+    write_file("games/game.txt", won)
+    file_details.chmod("games", 0o555)
+    expect run_command("--save games/game.txt", input: "play 3\n")
+      == refused("games/game.txt: permission denied")
+  })
+}

@@ -625,3 +625,30 @@ test "a game in a folder that can't be written is refused at the start" with sce
       == refused("games/game.txt: permission denied")
   })
 }
+
+test "a saved game opens exactly if it can be saved, and opening it writes nothing" with scenarios {
+  (file_mode, folder_mode) = (each(0o600, 0o400, 0o200), each(0o700, 0o500, 0o300, 0o100))
+  (path, link_folder_mode) = each(("games/game.txt", 0o700), ("links/a", 0o700), ("links/a", 0o500))
+  scenarios.run(main, autostart: false, () => {
+    write_file("games/game.txt", won)
+    io.make_folders("links")
+    file_details.make_symlink("../games/game.txt", "links/a")
+    before = io.list("games")
+    file_details.chmod("games/game.txt", file_mode)
+    file_details.chmod("games", folder_mode)
+    file_details.chmod("links", link_folder_mode)
+
+    opening = run_command("--save {path}", input: "quit\n")
+    file_details.chmod("games", 0o700)
+    expect io.list("games") == before
+    file_details.chmod("games", folder_mode)
+
+    can_save = run_command("--save {path}", input: "play 3\n").exit_code == 0
+    if file_mode == 0o600 and folder_mode == 0o700 { expect can_save }
+    if can_save {
+      expect opening.exit_code == 0
+    } else {
+      expect opening == refused("{path}: permission denied")
+    }
+  })
+}

@@ -83,8 +83,11 @@
 - A bad file's LINE is the first at fault, counting blank ones, or the one after the last if the file
   stops early. A missing line is blamed on the one that stands in its place.
 - Every refusal at the start names FILE on standard error, prints nothing else and exits with 2. That
-  includes a FILE that I may read but not write, and one that isn't an ordinary file. Missing folders
-  aren't created.
+  includes a FILE that I may read but not write, one that a save couldn't make its draft beside, and
+  one that isn't an ordinary file. Missing folders aren't created.
+- In a sticky folder, a FILE that belongs to the folder's owner and not to me may open, and only be
+  refused at the first save.
+- A game that's killed may leave a hidden draft beside FILE. The next game to open FILE removes it.
 - If a save fails, the game names FILE and the reason in place of the reply, and exits with 2. FILE
   holds the game from just before or just after that line.
 - FILE is in use under all of its names. If it's a symbolic link, the game is saved where that leads.

@@ -622,7 +622,7 @@ test "a game in a folder that can't be written is refused at the start" with sce
     write_file("games/game.txt", won)
     file_details.chmod("games", 0o555)
     expect run_command("--save games/game.txt", input: "play 3\n")
-      == refused("games/game.txt: permission denied")
+      == refused("games/game.txt: access is denied")
   })
 }
 
@@ -648,7 +648,7 @@ test "a saved game opens exactly if it can be saved, and opening it writes nothi
     if can_save {
       expect opening.exit_code == 0
     } else {
-      expect opening == refused("{path}: permission denied")
+      expect opening == refused("{path}: access is denied")
     }
   })
 }

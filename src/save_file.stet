@@ -40,7 +40,21 @@ fn open_locked(path: Path) -> io.File {
   }
 }
 
-pub fn SaveFile.open(take path: Path) -> SaveFile { SaveFile { locked: open_locked(path), path } }
+pub fn SaveFile.open(take path: Path) -> SaveFile {
+  locked = open_locked(path)
+
+  // Find out now if a save couldn't start. This comes after the lock, so that a game that's refused
+  // never takes a turn from the one that has the file.
+  target = file_details.resolve_link(path)
+  file_details.with_parent(target, (folder, name) => {
+    // A draft would be denied too, but the runtime would then print a line of its own.
+    access = FileControl.check_write_access_in(folder.handle, system.raw_name_bytes(name), false)
+    if access is :failed(reason) { fail folder.error(name, reason) }
+    Draft.start(target, folder, name).discard()
+  })
+
+  SaveFile { path, locked }
+}
 
 pub fn SaveFile.read(edit self) -> List<u8> {
   @known = @locked.read_all()

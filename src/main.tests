@@ -249,6 +249,10 @@ test "a bad file is refused, and left untouched" with scenarios {
       concat(["chutes save 1\nbatch 1\nwall c1/ b2/\nbest c1/ b2/\nat 1\n"]),
       "6: The file stops early. Expected `end` by itself.",
     ),
+    (
+      concat(["chutes save 1\nbatch 2\nwall c1> d2\\\nbest c1< d2\\\nat 2\nend\n"]),
+      "4: This design doesn't sort its batch.",
+    ),
     (concat(["chutes save 1\nat 1\n", [0xff], "\nend\n"]), "3: Expected `end` by itself here."),
   )
 
@@ -650,5 +654,43 @@ test "a saved game opens exactly if it can be saved, and opening it writes nothi
     } else {
       expect opening == refused("{path}: access is denied")
     }
+  })
+}
+
+const by_hand =
+  "\u{feff}chutes save 1\r\n\r\nbatch 2\r\nundo\r\n  wall  d2\\ c1> \r\nbest\td2\\ c1>\r\n"
+    + "batch 5\r\nwall\r\nat 2\r\nend"
+
+test "a file that a save would lay out differently isn't taken for a changed one" with scenarios {
+  scenarios.run(main, autostart: false, () => {
+    welcome = "{greeting}\nWelcome back. You've sorted 1 of 12 batches, 1 at par.\n\n"
+    write_file("game.txt", by_hand)
+    idle = "hint\nrun\nplay 2\nquit\n"
+    expect sit(idle) == welcome + unbroken(win, "play 2\n{idle}")
+    expect read_file("game.txt") == by_hand
+
+    first = "play 1\nc1/ b2/\nrun\n"
+    expect sit("{first}quit\n") == welcome + unbroken(win, "play 2\n{first}quit\n")
+    second = "batches\nnext\nundo\nquit\n"
+    expect sit(second)
+      == "{greeting}\nWelcome back. You've sorted 2 of 12 batches, 2 at par.\n\n"
+        + unbroken(win + first, "play 1\n{second}")
+  })
+}
+
+test "a game's own saves aren't taken for changes, and an ending doesn't repeat them"
+    with scenarios {
+  scenarios.run(main, autostart: false, () => {
+    welcome = "{greeting}\nWelcome back. You've sorted 1 of 12 batches, 1 at par.\n\n"
+    write_file("game.txt", "")
+    first = "c1/\nundo\nc1\\\nundo\nc1/\nb2/\nrun"
+    expect sit(first) == sit(first, "")
+
+    saved = io.stat("game.txt")
+    expect sit("") == welcome + unbroken("{first}\n", "play 1\n")
+    expect io.stat("game.txt") == saved
+
+    last = "surprise 5 7\nundo\nbatches\nquit\n"
+    expect sit(last) == welcome + unbroken("{first}\n", "play 1\n{last}")
   })
 }

@@ -104,3 +104,36 @@ test "what can't hold a game is refused" {
   expect SaveFile.open("nowhere/game") fails io.Error { reason: :missing, .. }
   expect io.list_names(".") == ["folder", "game"]
 }
+
+test "a hard link keeps the older game after a save, and is then a file of its own" {
+  var first = holding("one")
+  file_details.make_hard_link("game", "hard")
+  first.write("two")
+  var second = SaveFile.open("hard")
+  expect second.read() == "one".bytes
+  second.write("theirs")
+  first.write("three")
+  expect io.read_text("game") == "three" and io.read_text("hard") == "theirs"
+}
+
+test "if a symbolic link is removed, the game is saved again under its name" {
+  file_details.make_symlink("game", "link")
+  var file = SaveFile.open("link")
+  file.write("one")
+  io.remove("link")
+  expect not file.is_intact()
+  file.write("two")
+  expect io.read_text("link") == "two" and io.read_text("game") == "one"
+}
+
+test "a swap isn't undone over a file that came after it" {
+  io.save("game", "one")
+  saved = replace_if("game", "two", (_, name) => {
+    if name == "game" { return true }
+    io.save("other", "newest")
+    io.rename("other", "game")
+    false
+  })
+
+  expect saved is none and io.read_text("game") == "newest"
+}

@@ -1,10 +1,7 @@
 # Notes
 
 ## Open questions
-- What should a shorter surprise do when it can't be sorted? The ticket allows any count from 4 to
-  16, with the full batch's supply. But a pocket only lets go of pairs, so for about 1 seed and count
-  in 26, such as `surprise 5 7`, no design sorts the envelopes. Rule 3 outranks the ticket, so just
-  those are refused. Dealing them would take other parts or other envelopes than the ticket gives.
+None.
 
 ## Rules that must always hold
 1. No envelope is lost or doubled. Each ends in one sack, in one pocket or on the floor, and the
@@ -85,12 +82,14 @@
 - Every refusal at the start names FILE on standard error, prints nothing else and exits with 2. That
   includes a FILE that I may read but not write, one that a save couldn't make its draft beside, and
   one that isn't an ordinary file. Missing folders aren't created.
-- In a sticky folder, a FILE that belongs to the folder's owner and not to me may open, and only be
-  refused at the first save.
+- In a sticky folder, a FILE that's another user's may open, and only be refused at the first save.
 - A game that's killed may leave a hidden draft beside FILE. The next game to open FILE removes it.
 - If a save fails, the game names FILE and the reason in place of the reply, and exits with 2. FILE
   holds the game from just before or just after that line.
-- FILE is in use under all of its names. If it's a symbolic link, the game is saved where that leads.
+- FILE is in use by any path that leads to it. If it's a symbolic link, the game is saved where that
+  leads, and if the link is removed, the game is saved again under the link's name.
+- A hard link to FILE keeps the older game after a save. From then on it's a separate file, which
+  another game may use.
 - While a game is in the middle of a save, even a suspended one, FILE is in use though it's been
   removed. A game that's refused then may leave an empty FILE, which the first one saves over.
 - Another file with anything in it that takes FILE's place fails a save even if it has the same

@@ -1,4 +1,4 @@
-import ./exhaustive { can_sort }
+import ./exhaustive { expect_par }
 import ./solver
 
 test "each par is the fewest parts that can sort its batch" {
@@ -17,6 +17,5 @@ test "a puzzle needs a solution that sorts, and that fits the wall and the suppl
 test "no design at all beats a par" {
   set_time_limit(120s)
   puzzle = puzzles[each(0..puzzles.size)]
-  expect can_sort(puzzle.batch, puzzle.par())
-  expect not can_sort(puzzle.batch, puzzle.par() - 1)
+  expect_par(puzzle.batch, puzzle.par())
 }

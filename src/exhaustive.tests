@@ -39,6 +39,12 @@ pub fn can_sort(batch: Batch, budget: Int) -> Bool {
   trial.drop_next()
 }
 
+// Expects that `par` parts can sort a batch, and that fewer can't.
+pub fn expect_par(batch: Batch, par: Size) {
+  expect can_sort(batch, par)
+  expect par == 0 or not can_sort(batch, par - 1)
+}
+
 // Each of these methods says whether the rest of the run can end with the batch sorted. If it
 // can't, the trial is left as it was.
 fn Trial.drop_next(edit self) -> Bool {

@@ -1,6 +1,6 @@
 import random { Rng }
 import ./batch { Supply, Wall, pattern_of, wall_of }
-import ./exhaustive { can_sort }
+import ./exhaustive { can_sort, expect_par }
 import ./outcome
 
 test "a batch that can't be sorted has no design" {
@@ -21,8 +21,7 @@ fn checked_answer(batch: Batch) -> Design? {
   }
 
   expect batch.allows(best) and outcome.sorts(batch, best)
-  expect can_sort(batch, best.size)
-  expect best.is_empty() or not can_sort(batch, best.size - 1)
+  expect_par(batch, best.size)
   best
 }
 

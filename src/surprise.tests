@@ -1,4 +1,4 @@
-import ./exhaustive { can_sort }
+import ./exhaustive { can_sort, expect_par }
 import ./outcome
 
 test "seeds deal varied batches that can be sorted" {
@@ -23,8 +23,7 @@ test "no design at all beats a surprise's par" (seed: Int) {
   set_time_limit(120s)
   dealt = invent(seed)
   expect dealt.batch.size == 16 and 5 <= dealt.par() <= 8
-  expect can_sort(dealt.batch, dealt.par())
-  expect not can_sort(dealt.batch, dealt.par() - 1)
+  expect_par(dealt.batch, dealt.par())
 }
 
 expect deal(Request { seed: 7, count: 16 }) == invent(7)
@@ -39,8 +38,8 @@ fn checked_par(seed: Int, count: Count) -> Size? {
     return none
   }
 
-  expect dealt.batch == wanted and can_sort(wanted, dealt.par())
-  expect dealt.par() == 0 or not can_sort(wanted, dealt.par() - 1)
+  expect dealt.batch == wanted
+  expect_par(wanted, dealt.par())
   dealt.par()
 }
 

@@ -1,20 +1,6 @@
 import random { Rng }
+import ./playing { enter, game_after, reply }
 import ./surprise { Count }
-
-// Returns the reply to the last line.
-fn Game.enter(edit self, lines: Str) -> Text {
-  var reply = ""
-  for line in lines.lines() {
-    reply = @respond(command.parse(line) else panic("a blank line"))
-  }
-
-  reply
-}
-
-fn reply(lines: Str) -> Text {
-  var game = Game()
-  game.enter(lines)
-}
 
 expect reply("f1/") == "There's no f1. This wall goes from a1 to e3."
 expect reply("c1<") == "This batch comes with no flaps."
@@ -61,7 +47,7 @@ test "the scorecard shows the best score" {
 test "the whole game can be won at par" {
   var game = Game()
   for puzzle in campaign.puzzles {
-    _ = game.enter("{parts.shorthand(puzzle.solution)}\nrun\nnext")
+    _ = enter(edit game, "{parts.shorthand(puzzle.solution)}\nrun\nnext")
   }
 
   expect game.standing() == "You've sorted 12 of 12 batches, 12 at par. The wedding is on!"
@@ -120,11 +106,10 @@ test "a hint changes nothing" {
 }
 
 test "following the hints reaches par, even from a wrong start" {
-  var game = Game()
-  _ = game.enter("play {each(1..=12)}\na1/ c1\\")
+  var game = game_after("play {each(1..=12)}\na1/ c1\\")
   for _ in 0..15 {
-    (_, advice) = game.enter("hint").cut_text("Try: ")
-    _ = game.enter(advice else panic("no advice"))
+    (_, advice) = enter(edit game, "hint").cut_text("Try: ")
+    _ = enter(edit game, advice else panic("no advice"))
   }
 
   expect game.standing() == "You've sorted 1 of 12 batches, 1 at par."
@@ -148,12 +133,12 @@ fn Game.follow_hints(edit self) -> Text {
   // At worst, every part has to come down, and all of the solution go up.
   board = @boards[@current]
   for _ in 0..=board.design.size + board.puzzle.par() {
-    (_, some(line)) = @enter("hint").cut_text("Try: ") else panic("no advice")
-    if line == "run" { return @enter(line) }
+    (_, some(line)) = enter(edit self, "hint").cut_text("Try: ") else panic("no advice")
+    if line == "run" { return enter(edit self, line) }
 
     // A line that's accepted draws the wall, and one that's refused says why.
-    answer = @enter(line)
-    expect answer == @enter("show")
+    answer = enter(edit self, line)
+    expect answer == enter(edit self, "show")
   }
 
   panic("the hints go on for too long")
@@ -161,10 +146,9 @@ fn Game.follow_hints(edit self) -> Text {
 
 test "from any wall, each hint is accepted, and they end at par" (seed: Int) {
   set_time_limit(120s)
-  var game = Game(), rng = random.new(seed)
-  _ = game.enter("surprise {seed}")
+  var game = game_after("surprise {seed}"), rng = random.new(seed)
   for number in 1..=game.boards.size {
-    _ = game.enter("play {number}")
+    _ = enter(edit game, "play {number}")
     game.muddle(edit rng)
     expect game.follow_hints().contains("That's par!")
   }
@@ -174,13 +158,13 @@ test "from any wall, each hint is accepted, and they end at par" (seed: Int) {
 
 test "hints end at par at any length, and leave the other lengths alone" (seed: Int, count: Count) {
   set_time_limit(120s)
-  var game = Game(), rng = random.new(seed)
-  _ = game.enter("surprise {seed} {if count == 16 { 4 } else { 16 }}")
+  var game = game_after("surprise {seed} {if count == 16 { 4 } else { 16 }}")
+  var rng = random.new(seed)
   game.muddle(edit rng)
   other = copy game.boards[12]
 
   // surprise.tests checks that only a batch that can't be sorted is refused.
-  if game.enter("surprise {seed} {count}").contains("can't be sorted") { return }
+  if enter(edit game, "surprise {seed} {count}").contains("can't be sorted") { return }
   game.muddle(edit rng)
   expect game.follow_hints().contains("That's par!")
   expect game.boards[12] == other and game.boards[13].puzzle.batch.size == count
@@ -188,37 +172,35 @@ test "hints end at par at any length, and leave the other lengths alone" (seed: 
 
 test "the same wall gets the same hint, however it was built" (seed: Int) {
   set_time_limit(120s)
-  var game = Game(), rng = random.new(seed)
-  _ = game.enter("surprise {seed}")
+  var game = game_after("surprise {seed}"), rng = random.new(seed)
   for number in 1..=game.boards.size {
-    _ = game.enter("play {number}")
+    _ = enter(edit game, "play {number}")
     game.muddle(edit rng)
 
     // Following the hints passes through walls that get each kind of them.
     loop {
-      advice = game.enter("hint")
+      advice = enter(edit game, "hint")
       var fittings = game.boards[number - 1].design.map((cell, part) => cell.name() + part.symbol())
       rng.shuffle(edit fittings)
-      _ = game.enter("clear")
-      for fitting in fittings { _ = game.enter(fitting) }
-      expect game.enter("hint") == advice
+      _ = enter(edit game, "clear")
+      for fitting in fittings { _ = enter(edit game, fitting) }
+      expect enter(edit game, "hint") == advice
 
       (_, some(line)) = advice.cut_text("Try: ") else panic("no advice")
       if line == "run" { break }
-      _ = game.enter(line)
+      _ = enter(edit game, line)
     }
   }
 }
 
 test "on a wall that sorts the batch, no pause marks an envelope astray" (seed: Int) {
   set_time_limit(120s)
-  var game = Game()
-  _ = game.enter("surprise {seed}")
+  var game = game_after("surprise {seed}")
   for number in 1..=game.boards.size {
     puzzle = game.boards[number - 1].puzzle
-    _ = game.enter("play {number}\n{parts.shorthand(puzzle.solution)}")
+    _ = enter(edit game, "play {number}\n{parts.shorthand(puzzle.solution)}")
     for count in 1..=puzzle.batch.size {
-      paused = game.enter("drop {count}")
+      paused = enter(edit game, "drop {count}")
       expect paused.contains("\nEnded") and not paused.contains("Astray")
     }
   }
@@ -232,18 +214,16 @@ test "a surprise joins the list once, and keeps its design" {
 }
 
 test "a surprise with no seed is a new batch, even if it draws a seed that has been dealt" {
-  var game = Game()
-  _ = game.enter("surprise 2\na1/\nsurprise 3\na1/")
+  var game = game_after("surprise 2\na1/\nsurprise 3\na1/")
   Random.below.answer_next(each(2, 3))
-  expect game.enter("surprise").contains("Fitted: 0")
+  expect enter(edit game, "surprise").contains("Fitted: 0")
   expect game.standing() == "You've sorted 0 of 15 batches, 0 at par."
 }
 
 test "a surprise with no seed passes over one that has been dealt at any length" {
-  var game = Game()
-  _ = game.enter("surprise 2 4\nsurprise 3 15")
+  var game = game_after("surprise 2 4\nsurprise 3 15")
   Random.below.answer_next(2)
-  expect game.enter("surprise").starts_with("== Surprise 4 ==")
+  expect enter(edit game, "surprise").starts_with("== Surprise 4 ==")
 }
 
 test "a count deals a surprise's wall, sacks and supply, with only its first envelopes" {
@@ -309,13 +289,12 @@ test "a shorter surprise is played and scored on its own envelopes" {
 }
 
 test "each length of a surprise is a batch of its own" {
-  var game = Game()
-  _ = game.enter("surprise 7 4\nc1> b2/ d2<\nrun\nsurprise 7 16\nc1> b2/\nrun")
-  expect game.enter("surprise 7 8").contains("Fitted: 0")
-  expect game.enter("undo") == "There's nothing to undo."
-  expect game.enter("surprise 7").contains("Fitted: 2")
-  expect game.enter("surprise 7 4").contains("Fitted: 3")
-  expect game.enter("batches").lines()[13..] == [
+  var game = game_after("surprise 7 4\nc1> b2/ d2<\nrun\nsurprise 7 16\nc1> b2/\nrun")
+  expect enter(edit game, "surprise 7 8").contains("Fitted: 0")
+  expect enter(edit game, "undo") == "There's nothing to undo."
+  expect enter(edit game, "surprise 7").contains("Fitted: 2")
+  expect enter(edit game, "surprise 7 4").contains("Fitted: 3")
+  expect enter(edit game, "batches").lines()[13..] == [
     "> 13  Surprise 7 (4 envelopes)    3     3",
     "  14  Surprise 7                  5     -",
     "  15  Surprise 7 (8 envelopes)    5     -",
@@ -325,7 +304,7 @@ test "each length of a surprise is a batch of its own" {
 
 test "a count whose envelopes can't be sorted is refused, and changes nothing" {
   var game = Game()
-  expect game.enter("surprise 5 7")
+  expect enter(edit game, "surprise 5 7")
     == "The first 7 envelopes of surprise 5 can't be sorted with its parts. Try another count."
   expect game == Game()
 }

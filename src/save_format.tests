@@ -1,20 +1,11 @@
 import random
-import ./command
 import ./expected
-
-fn after(lines: Str) -> Game {
-  var game = Game()
-  for line in lines.lines() {
-    _ = game.respond(command.parse(line) else panic("a blank line"))
-  }
-
-  game
-}
+import ./playing { game_after }
 
 expect encode(Game()) == "chutes save 1\nat 1\nend\n"
 
 test "a game is written with its undo steps, walls, best designs and surprises" {
-  expect encode(after("c1/\nb2/\nrun\nsurprise 42")) == """
+  expect encode(game_after("c1/\nb2/\nrun\nsurprise 42")) == """
     chutes save 1
     batch 1
     undo
@@ -38,16 +29,16 @@ test "numbered batches rise, without the untouched ones, and surprises keep thei
     ("surprise 3\nsurprise -7\nsurprise 3", "surprise 3\nwall\nsurprise -7\nwall\nat 13"),
   )
 
-  expect encode(after(lines)) == "chutes save 1\n{written}\nend\n"
+  expect encode(game_after(lines)) == "chutes save 1\n{written}\nend\n"
 }
 
 test "a surprise that drew its own seed is written with that seed" {
   Random.below.answer_next(5)
-  expect encode(after("surprise")) == "chutes save 1\nsurprise 5\nwall\nat 13\nend\n"
+  expect encode(game_after("surprise")) == "chutes save 1\nsurprise 5\nwall\nat 13\nend\n"
 }
 
 test "a game reads back just as it was" {
-  game = after(
+  game = game_after(
     each(
       "",
       "c1/ b2/",  // It would sort the batch, but hasn't been run.
@@ -186,7 +177,7 @@ test "an undo step, a wall and a best all have to be ones that could be built" {
 
 test "an edit is never blamed on an earlier line, and never earns a score" (seed: Int, junk: Text) {
   var rng = random.new(seed)
-  whole = encode(after("c1/\nb2/\nrun\nnext\nc1> d2\\\nrun\nclear\nplay 6\nb2U"))
+  whole = encode(game_after("c1/\nb2/\nrun\nnext\nc1> d2\\\nrun\nclear\nplay 6\nb2U"))
   choices = whole.words().map(word => "{word}") + ["", "\n", junk]
   for _ in 0..50 {
     var lines = whole.lines().map(line => line.words().map(word => "{word}"))

@@ -3,6 +3,43 @@ import ./game { Game }
 import ./playing { enter, game_after, reply }
 import ./surprise { Count }
 
+// Fits some of the solution, and then parts at random, often until the supply has run out.
+fn Game.muddle(edit self, edit rng: Rng) {
+  puzzle = @boards[@current].puzzle
+  wall = puzzle.batch.wall
+  _ = @respond(:clear)
+  _ = @respond(:fit(puzzle.solution.filter((_, _) => rng.chance(0.5))))
+  for _ in 0..rng.below(40) {
+    cell = Cell { row: rng.below(wall.rows), column: rng.below(wall.columns()) }
+    part = parts.all_parts[rng.below(parts.all_parts.size)]
+    _ = @respond(:fit(Map.of_pairs([(cell, part)])))
+  }
+}
+
+// Types what each hint says to try, and expects that to end with a run at par. Returns each wall
+// on the way, with the hint that it got.
+fn Game.follow_hints(edit self) -> List<(Design, Text)> {
+  var steps = List<(Design, Text)>()
+
+  // At worst, every part has to come down, and all of the solution go up.
+  board = @boards[@current]
+  for _ in 0..=board.design.size + board.puzzle.par() {
+    advice = enter(edit self, "hint")
+    steps.push((@boards[@current].design, advice))
+    (_, some(line)) = advice.cut_text("Try: ") else panic("no advice")
+    answer = enter(edit self, line)
+    if line == "run" {
+      expect answer.contains("That's par!")
+      return steps
+    }
+
+    // A line that's accepted draws the wall, and one that's refused says why.
+    expect answer == enter(edit self, "show")
+  }
+
+  panic("the hints go on for too long")
+}
+
 expect reply("hint") == "One design at par has a slide at c1. Try: c1/"
 expect reply("c2/ b3/\nhint") == "This can't be bettered. Try: run"
 
@@ -57,41 +94,9 @@ test "a hint changes nothing" {
 
 test "following the hints reaches par, even from a wrong start" {
   var game = game_after("play {each(1..=12)}\na1/ c1\\")
-  for _ in 0..15 {
-    (_, advice) = enter(edit game, "hint").cut_text("Try: ")
-    _ = enter(edit game, advice else panic("no advice"))
-  }
-
-  expect enter(edit game, "quit") == "You've sorted 1 of 12 batches, 1 at par."
-}
-
-// Fits some of the solution, and then parts at random, often until the supply has run out.
-fn Game.muddle(edit self, edit rng: Rng) {
-  puzzle = @boards[@current].puzzle
-  wall = puzzle.batch.wall
-  _ = @respond(:clear)
-  _ = @respond(:fit(puzzle.solution.filter((_, _) => rng.chance(0.5))))
-  for _ in 0..rng.below(40) {
-    cell = Cell { row: rng.below(wall.rows), column: rng.below(wall.columns()) }
-    part = parts.all_parts[rng.below(parts.all_parts.size)]
-    _ = @respond(:fit(Map.of_pairs([(cell, part)])))
-  }
-}
-
-// Types what each hint says to try, and returns the reply to the run that they end with.
-fn Game.follow_hints(edit self) -> Text {
-  // At worst, every part has to come down, and all of the solution go up.
-  board = @boards[@current]
-  for _ in 0..=board.design.size + board.puzzle.par() {
-    (_, some(line)) = enter(edit self, "hint").cut_text("Try: ") else panic("no advice")
-    if line == "run" { return enter(edit self, line) }
-
-    // A line that's accepted draws the wall, and one that's refused says why.
-    answer = enter(edit self, line)
-    expect answer == enter(edit self, "show")
-  }
-
-  panic("the hints go on for too long")
+  _ = game.follow_hints()
+  expect enter(edit game, "hint") == "This can't be bettered. Try: run"
+  expect enter(edit game, "run\nquit") == "You've sorted 1 of 12 batches, 1 at par."
 }
 
 test "from any wall, each hint is accepted, and they end at par" (seed: Int) {
@@ -100,7 +105,7 @@ test "from any wall, each hint is accepted, and they end at par" (seed: Int) {
   for number in 1..=game.boards.size {
     _ = enter(edit game, "play {number}")
     game.muddle(edit rng)
-    expect game.follow_hints().contains("That's par!")
+    _ = game.follow_hints()
   }
 
   expect enter(edit game, "quit") == "You've sorted 13 of 13 batches, 13 at par. The wedding is on!"
@@ -116,7 +121,7 @@ test "hints end at par at any length, and leave the other lengths alone" (seed: 
   // surprise.tests checks that only a batch that can't be sorted is refused.
   if enter(edit game, "surprise {seed} {count}").contains("can't be sorted") { return }
   game.muddle(edit rng)
-  expect game.follow_hints().contains("That's par!")
+  _ = game.follow_hints()
   expect game.boards[12] == other and game.boards[13].puzzle.batch.size == count
 }
 
@@ -128,17 +133,12 @@ test "the same wall gets the same hint, however it was built" (seed: Int) {
     game.muddle(edit rng)
 
     // Following the hints passes through walls that get each kind of them.
-    loop {
-      advice = enter(edit game, "hint")
-      var fittings = game.boards[number - 1].design.map((cell, part) => cell.name() + part.symbol())
+    for (wall, advice) in game.follow_hints() {
+      var fittings = wall.map((cell, part) => cell.name() + part.symbol())
       rng.shuffle(edit fittings)
       _ = enter(edit game, "clear")
       for fitting in fittings { _ = enter(edit game, fitting) }
       expect enter(edit game, "hint") == advice
-
-      (_, some(line)) = advice.cut_text("Try: ") else panic("no advice")
-      if line == "run" { break }
-      _ = enter(edit game, line)
     }
   }
 }

@@ -7,48 +7,41 @@ import server/scenarios {
 }
 import sim
 import ./random_turns { random_turn }
+import ./running { refused, sit, tell, unbroken, welcome_back, win, won }
 import ./sitting { Sitting }
 
-// Returns what the program prints after its welcome.
-fn replies(input: Str) -> Text {
-  var printed = ""
-  scenarios.run(main, autostart: false, () => {
-    result = run_command("", input: input)
-    expect result.exit_code == 0 and result.stderr == ""
-    printed = result.stdout.strip_prefix("{Game().welcome()}\n\n") else panic("no welcome")
-  })
-
-  printed.trim_end()
-}
-
 test "a sitting goes on after a mistake, and ends at quit" with scenarios {
-  expect replies("dance\n\nc1/ b2/\r\nrun\nquit\nhelp\n") == """
-    That isn't a command. Try `help`.
+  scenarios.run(main, autostart: false, () => {
+    expect unbroken("", "dance\n\nc1/ b2/\r\nrun\nquit\nhelp\n").trim_end() == """
+      That isn't a command. Try `help`.
 
-          a   b   c   d   e
-                  V
-      1   .   .   /   .   .
-      2   .   /   .   .   .
-      3   .   .   .   .   .
-        _[P]_________________
+            a   b   c   d   e
+                    V
+        1   .   .   /   .   .
+        2   .   /   .   .   .
+        3   .   .   .   .   .
+          _[P]_________________
 
-    Fitted: 2 (par 2). Spare: 2 slides.
+      Fitted: 2 (par 2). Spare: 2 slides.
 
-    Envelope  1  2  3  4
-    For       P  P  P  P
-    Ended     P  P  P  P
+      Envelope  1  2  3  4
+      For       P  P  P  P
+      Ended     P  P  P  P
 
-    Of 4: 4 sorted, 0 in a wrong sack, 0 in a pocket (U), 0 on the floor (_).
-    Sorted! Score: 2 parts. That's par!
-    Your design: c1/ b2/
-    You've sorted 1 of 12 batches, 1 at par.
+      Of 4: 4 sorted, 0 in a wrong sack, 0 in a pocket (U), 0 on the floor (_).
+      Sorted! Score: 2 parts. That's par!
+      Your design: c1/ b2/
+      You've sorted 1 of 12 batches, 1 at par.
 
-    You've sorted 1 of 12 batches, 1 at par.
-    """
+      You've sorted 1 of 12 batches, 1 at par.
+      """
+  })
 }
 
 test "the end of the input ends a sitting" with scenarios {
-  expect replies("undo") == "There's nothing to undo."
+  scenarios.run(main, autostart: false, () => {
+    expect sit("undo", "") == "{Game().welcome()}\n\nThere's nothing to undo.\n\n"
+  })
 }
 
 test "a whole sitting of mixed commands prints just what the model does" (seed: Int)
@@ -58,15 +51,17 @@ test "a whole sitting of mixed commands prints just what the model does" (seed: 
   var turns = List.filled_by(300, _ => random_turn(edit rng, edit model))
   turns.push(("quit", model.standing()))
 
-  printed = replies(turns.map(turn => turn.0).join("\n")) + "\n\n"
-  var rest: Str = printed
-  for at, (line, reply) in turns {
-    // The turn is on both sides so that a failure shows it.
-    expect (at, line, rest.first_bytes(reply.size + 2)) == (at, line, "{reply}\n\n")
-    rest = rest[reply.size + 2..]
-  }
+  scenarios.run(main, autostart: false, () => {
+    printed = unbroken("", turns.map(turn => turn.0).join("\n"))
+    var rest: Str = printed
+    for at, (line, reply) in turns {
+      // The turn is on both sides so that a failure shows it.
+      expect (at, line, rest.first_bytes(reply.size + 2)) == (at, line, "{reply}\n\n")
+      rest = rest[reply.size + 2..]
+    }
 
-  expect rest == ""
+    expect rest == ""
+  })
 }
 
 test "`help` and `--help` tell of `--save`" with scenarios {
@@ -78,24 +73,6 @@ test "`help` and `--help` tell of `--save`" with scenarios {
   })
 }
 
-const greeting = """
-  THE INVITATION CHUTES
-  Fit the wall so that each invitation falls from the hopper V into its own sack.
-  Type `help` for the parts and the commands.
-  """
-
-// Plays a sitting that should go well, and returns all that it prints.
-fn sit(input: Str, arguments: Str = "--save game.txt") -> Text {
-  result = run_command(arguments, input: input)
-  expect (result.exit_code, result.stderr) == (0, "")
-  result.stdout
-}
-
-// What a game that's never saved says to `later`, once it has been told `earlier`.
-fn unbroken(earlier: Str, later: Str) -> Text {
-  sit(earlier + later, "").strip_prefix(sit(earlier, "")) else panic("the same lines differed")
-}
-
 test "a second sitting goes on where the first stopped, but only with `--save`" with scenarios {
   scenarios.run(main, autostart: false, () => {
     fresh = sit("batches\nquit\n", "")
@@ -104,7 +81,7 @@ test "a second sitting goes on where the first stopped, but only with `--save`" 
 
     second = "batches\nundo\nundo\nundo\nplay 2\nbest\nrun\nplay 1\nclear\nbest\nquit\n"
     expect sit(second)
-      == "{greeting}\nWelcome back. You've sorted 1 of 13 batches, 1 at par.\n\n"
+      == welcome_back("You've sorted 1 of 13 batches, 1 at par.")
         + unbroken(first, "play 13\n{second}")
     expect sit("batches\nquit\n", "") == fresh
   })
@@ -122,7 +99,7 @@ test "a file that was written by hand plays like the game that it describes" wit
     described = "c1/ b2/ e3/\nrun\nremove e3\nsurprise 42\nsurprise -7\ne1>\n"
     input = "batches\nundo\nundo\nundo\nc1/ b2/\nrun\nsurprise -7\nbatches\n"
     expect sit(input)
-      == "{greeting}\nWelcome back. You've sorted 1 of 14 batches, 0 at par.\n\n"
+      == welcome_back("You've sorted 1 of 14 batches, 0 at par.")
         + unbroken(described, "play 1\n{input}")
   })
 }
@@ -134,7 +111,7 @@ test "each length of a surprise keeps its own work between sittings" with scenar
 
     second = "undo\nhint\nsurprise 3 12\nbatches\nquit\n"
     expect sit(second)
-      == "{greeting}\nWelcome back. You've sorted 1 of 15 batches, 1 at par.\n\n"
+      == welcome_back("You've sorted 1 of 15 batches, 1 at par.")
         + unbroken(first, "play 13\n{second}")
   })
 }
@@ -145,12 +122,8 @@ test "a file that's missing or empty gets a new game at once" with scenarios {
     if is_there { write_file("game.txt", "") }
     expect sit("") == sit("", "")
     expect read_file("game.txt") == "chutes save 1\nat 1\nend\n"
-    expect sit("").lines()[3] == "Welcome back. You've sorted 0 of 12 batches, 0 at par."
+    expect sit("").starts_with(welcome_back("You've sorted 0 of 12 batches, 0 at par."))
   })
-}
-
-fn refused(message: Str) -> CommandResult {
-  CommandResult { exit_code: 2, stderr: "chutes: {message}\n" }
 }
 
 test "a bad file is refused, and left untouched" with scenarios {
@@ -212,7 +185,7 @@ test "stopping after any line and coming back changes no later reply" (seed: Int
     _ = sit("")
     for _ in 0..20 {
       var input = ""
-      var wanted = "{greeting}\nWelcome back. {model.standing()}\n\n{model.play(model.at + 1)}\n\n"
+      var wanted = welcome_back(model.standing()) + "{model.play(model.at + 1)}\n\n"
       for _ in 0..rng.below(15) {
         (line, reply) = random_turn(edit rng, edit model)
         input.add("{line}\n")
@@ -223,12 +196,6 @@ test "stopping after any line and coming back changes no later reply" (seed: Int
       expect read_file("game.txt") == model.as_saved()
     }
   })
-}
-
-// Types lines into a game that's running, and waits for some words of the reply.
-fn tell(game: HostProcess, lines: Str, awaited: Str) {
-  game.type_text(lines)
-  expect scenarios.becomes_true(5s, () => game.stdout().contains(awaited))
 }
 
 test "a save that fails stops the game, in place of the reply" with scenarios {
@@ -289,7 +256,7 @@ test "a second game is refused until the first has ended, however it ends" with 
     _ = sit("next\n", "--save other.txt")
     if is_killed { first.signal(:kill) } else { first.type_text("quit\n") }
     expect first.wait_for_exit(5s) is not none
-    expect sit("").lines()[3] == "Welcome back. You've sorted 1 of 12 batches, 1 at par."
+    expect sit("").starts_with(welcome_back("You've sorted 1 of 12 batches, 1 at par."))
   })
 }
 
@@ -324,9 +291,6 @@ test "other games can't get in while the first is saving" with scenarios {
     expect first.wait_for_exit(5s) == 0
   })
 }
-
-const win = "next\nc1> d2\\\nrun\n"
-const won = "chutes save 1\nbatch 2\nundo\nwall c1> d2\\\nbest c1> d2\\\nat 2\nend\n"
 
 // More file operations than the game in `suspend_for` makes.
 const most_operations = 120
@@ -581,7 +545,7 @@ const by_hand =
 
 test "a file that a save would lay out differently isn't taken for a changed one" with scenarios {
   scenarios.run(main, autostart: false, () => {
-    welcome = "{greeting}\nWelcome back. You've sorted 1 of 12 batches, 1 at par.\n\n"
+    welcome = welcome_back("You've sorted 1 of 12 batches, 1 at par.")
     write_file("game.txt", by_hand)
     idle = "hint\nrun\nplay 2\nquit\n"
     expect sit(idle) == welcome + unbroken(win, "play 2\n{idle}")
@@ -591,7 +555,7 @@ test "a file that a save would lay out differently isn't taken for a changed one
     expect sit("{first}quit\n") == welcome + unbroken(win, "play 2\n{first}quit\n")
     second = "batches\nnext\nundo\nquit\n"
     expect sit(second)
-      == "{greeting}\nWelcome back. You've sorted 2 of 12 batches, 2 at par.\n\n"
+      == welcome_back("You've sorted 2 of 12 batches, 2 at par.")
         + unbroken(win + first, "play 1\n{second}")
   })
 }
@@ -599,7 +563,7 @@ test "a file that a save would lay out differently isn't taken for a changed one
 test "a game's own saves aren't taken for changes, and an ending doesn't repeat them"
     with scenarios {
   scenarios.run(main, autostart: false, () => {
-    welcome = "{greeting}\nWelcome back. You've sorted 1 of 12 batches, 1 at par.\n\n"
+    welcome = welcome_back("You've sorted 1 of 12 batches, 1 at par.")
     write_file("game.txt", "")
     first = "c1/\nundo\nc1\\\nundo\nc1/\nb2/\nrun"
     expect sit(first) == sit(first, "")

@@ -6,6 +6,54 @@ import server/scenarios { HostProcess, read_file, run_command, start_command, wr
 import ./main
 import ./running { refused, sit, tell, welcome_back, win, won }
 
+// What may happen to game.txt, and what a game says if it can't go on after that.
+table Disturbance        | complaint: Str? {
+  nothing                | none
+  rewritten              | none
+  removed                | none
+  moved_away             | none
+  emptied                | none
+  empty_moved_in         | none
+  win_moved_in           | "another file has taken its place"
+  win_written_in_place   | "changed by another program"
+  emptied_on_a_full_disk | "the disk is full"
+}
+
+const harmless = Disturbance.all.filter(disturbance => disturbance.complaint is none)
+
+fn Disturbance.happen(self) {
+  match (self, read_file("game.txt")) {
+    (:win_moved_in, _) => move_in(won)
+    (:win_written_in_place, _) => write_in_place(won)
+    (:nothing, _) | (_, none) => {}
+    (:rewritten, some(text)) => write_in_place(text)
+    (:removed, _) => io.remove("game.txt")
+    (:moved_away, _) => io.rename("game.txt", "away.txt")
+    (:emptied, _) => write_in_place("")
+    (:empty_moved_in, _) => move_in("")
+    (:emptied_on_a_full_disk, _) => {
+      write_in_place("")
+      scenarios.set_disk_fault(:full)
+    }
+  }
+}
+
+// The exit code and the standard error that a game should end with.
+fn Disturbance.ending(self) -> (Int?, Text) {
+  if @complaint is some(words) { (2, "chutes: game.txt: {words}\n") } else { (0, "") }
+}
+
+fn move_in(text: Str) {
+  write_file("other.txt", text)
+  io.rename("other.txt", "game.txt")
+}
+
+fn write_in_place(text: Str) {
+  file = io.open_to_write("game.txt")
+  file.resize(0)
+  file.add(text)
+}
+
 // More file operations than the game in `suspend_for` makes.
 const most_operations = 120
 
@@ -33,35 +81,6 @@ fn suspend_for<T: Owned>(operation: Int, meanwhile: concurrent fn() -> T) -> (Ho
 
 // It includes any draft that's been left beside the file.
 fn files_of_game() -> List<Text> { io.list_names(".").filter(file => file.contains("game")) }
-
-// These two put text in game.txt as another program would, and return what a game should say of it.
-fn move_in(text: Str) -> Text {
-  write_file("other.txt", text)
-  io.rename("other.txt", "game.txt")
-  "another file has taken its place"
-}
-
-fn write_in_place(text: Str) -> Text {
-  file = io.open_to_write("game.txt")
-  file.resize(0)
-  file.add(text)
-  "changed by another program"
-}
-
-type Mishap = nothing | rewritten | removed | moved_away | emptied | empty_moved_in
-
-// None of these gives game.txt anything that the game didn't write.
-fn Mishap.happen(self) {
-  text = read_file("game.txt") else return
-  match self {
-    :nothing => {}
-    :rewritten => _ = write_in_place(text)
-    :removed => io.remove("game.txt")
-    :moved_away => io.rename("game.txt", "away.txt")
-    :emptied => _ = write_in_place("")
-    :empty_moved_in => _ = move_in("")
-  }
-}
 
 fn end_sitting(game: HostProcess, by_quit: Bool) -> Int? {
   if by_quit { game.type_text("quit\n") } else { game.close_input() }
@@ -120,11 +139,11 @@ test "other games can't get in while the first is saving" with scenarios {
 test "wherever a game is suspended, it never overwrites the score of one that got in"
     with scenarios {
   set_time_limit(120s)
-  (is_saved, mishap) = (each(false, true), each(Mishap.all))
+  (is_saved, disturbance) = (each(false, true), each(harmless))
   scenarios.run(main.main, autostart: false, () => {
     if is_saved { _ = sit("") }
     (first, second) = suspend_for(each(1..=most_operations), () => {
-      mishap.happen()
+      disturbance.happen()
       run_command("--save game.txt", input: win)
     })
 
@@ -144,7 +163,7 @@ test "a file that's mended while the game waits isn't overwritten" with scenario
     game = start_command("--save game.txt")
     tell(game, "", "Fitted: 0")
     mended = "chutes save 1\nat 2\nend\n"
-    _ = write_in_place(mended)
+    write_in_place(mended)
     game.type_text("show\nc1/\n")
     expect game.wait_for_exit(5s) == 2
     expect game.stdout() == sit("show\n", "")
@@ -156,13 +175,11 @@ test "a file that's mended while the game waits isn't overwritten" with scenario
 test "wherever a game is suspended, it never overwrites what another program put in its file"
     with scenarios {
   set_time_limit(120s)
-  (is_saved, is_in_place) = (each(false, true), each(false, true))
+  is_saved = each(false, true)
+  disturbance = each(Disturbance.win_moved_in, :win_written_in_place)
   scenarios.run(main.main, autostart: false, () => {
     if is_saved { _ = sit("") }
-    (game, complaint) = suspend_for(each(1..=most_operations), () => {
-      if is_in_place { write_in_place(won) } else { move_in(won) }
-    })
-
+    (game, _) = suspend_for(each(1..=most_operations), () => disturbance.happen())
     game.type_text("run\nquit\n")
     code = game.wait_for_exit(5s)
     if game.stdout().contains("Welcome back. You've sorted 1") {
@@ -170,7 +187,7 @@ test "wherever a game is suspended, it never overwrites what another program put
       expect code == 0 and sit("").contains("Welcome back. You've sorted 2")
     } else {
       expect read_file("game.txt") == won
-      expect (code, game.stderr()) == (2, "chutes: game.txt: {complaint}\n")
+      expect (code, game.stderr()) == disturbance.ending()
     }
 
     expect files_of_game() == ["game.txt"]
@@ -185,7 +202,7 @@ test "wherever a game is suspended, it notices an edit that keeps the file's siz
     (game, mended) = suspend_for(each(1..=most_operations), () => {
       was = io.stat("game.txt") else panic("no file")
       text = io.read_text("game.txt").replace("at 1", "at 2")
-      _ = write_in_place(text)
+      write_in_place(text)
       file_details.set_times("game.txt", was.modified, was.modified)
       text
     })
@@ -231,10 +248,10 @@ test "`quit` saves a game again if its file was removed" with scenarios {
 
 test "whenever its file is lost, a game goes on, and ends with every change in it" with scenarios {
   set_time_limit(120s)
-  (mishap, by_quit) = (each(Mishap.all), each(false, true))
+  (disturbance, by_quit) = (each(harmless), each(false, true))
   scenarios.run(main.main, autostart: false, () => {
-    (game, _) = suspend_for(each(1..=most_operations), () => mishap.happen())
-    expect (end_sitting(game, by_quit), game.stderr()) == (0, "")
+    (game, _) = suspend_for(each(1..=most_operations), () => disturbance.happen())
+    expect (end_sitting(game, by_quit), game.stderr()) == disturbance.ending()
     expect read_file("game.txt")
       == "chutes save 1\nbatch 1\nundo\nundo c1/\nwall c1/ b2/\nat 1\nend\n"
     expect files_of_game() == ["game.txt"]
@@ -242,26 +259,18 @@ test "whenever its file is lost, a game goes on, and ends with every change in i
 }
 
 test "a game that can't be left in its file ends as a failed save does" with scenarios {
-  (trouble, by_quit) = (each(0..3), each(false, true))
+  disturbance = each(Disturbance.win_moved_in, :win_written_in_place, :emptied_on_a_full_disk)
+  by_quit = each(false, true)
   scenarios.run(main.main, autostart: false, () => {
     game = start_command("--save game.txt")
     tell(game, "c1/\n", "Fitted: 1")
-    complaint = match trouble {
-      0 => move_in(won)
-      1 => write_in_place(won)
-      else => {
-        _ = write_in_place("")
-        scenarios.set_disk_fault(:full)
-        "the disk is full"
-      }
-    }
+    disturbance.happen()
 
     left = read_file("game.txt")
     game.type_text("hint\n")
-    expect end_sitting(game, by_quit) == 2
+    expect (end_sitting(game, by_quit), game.stderr()) == disturbance.ending()
     scenarios.set_disk_fault(:ok)
     expect game.stdout() == sit("c1/\nhint\n", "")
-    expect game.stderr() == "chutes: game.txt: {complaint}\n"
     expect read_file("game.txt") == left
   })
 }

@@ -18,6 +18,36 @@ expect reply("drop 0") == "The envelopes go from 1 to 4."
 expect reply("trace a4") == "There's no a4. This wall goes from a1 to e3."
 expect reply("run\nquit") == "You've sorted 0 of 12 batches, 0 at par."
 
+test "a line is done whole or not at all, and a cell that it names twice counts once" {
+  var game = Game()
+  expect enter(edit game, "c1/ f1/") == "There's no f1. This wall goes from a1 to e3."
+  expect enter(edit game, "c1/ b2<") == "This batch comes with no flaps."
+  expect enter(edit game, "a1/ a2/ a3/ b1/ b2/") == "This batch comes with only 4 slides."
+  expect game == Game()
+  expect enter(edit game, "c1\\ c1/") == reply("c1/")
+  expect enter(edit game, "remove c1 b2") == "There's no part at b2."
+  expect enter(edit game, "remove c1 c1") == reply("show")
+  expect enter(edit game, "undo") == reply("c1/")
+}
+
+test "`best` puts back the latest of the best designs, as one step for `undo`" {
+  var game = game_after("c1/ b2/\nrun\nclear\nc2/ b3/\nrun\ne1/\nrun")
+  expect enter(edit game, "best") == reply("c2/ b3/")
+  expect enter(edit game, "undo") == reply("e1/ c2/ b3/")
+}
+
+test "a trace tells each way that an envelope can go astray" {
+  (traced, ending) = each(
+    ("5", "It ends in the pocket at c2."),
+    ("c2", "Envelope  3  1\nFor       T  P\nGoing     |  |\nEnvelope 5 stays in the pocket."),
+    ("1", "It ends on the floor."),
+    ("2", "It ends in the Tokyo sack, which is the wrong one."),
+    ("g1", "Nothing leaves g1."),
+  )
+
+  expect reply("play 9\nd1< c2U c3/ b4/ a5/ e2\\\ntrace {traced}").ends_with(ending)
+}
+
 test "an envelope in a pocket is only astray once the whole batch has dropped" {
   (lines, last_rows) = each(
     ("play 6\nc1< b2U d2/ b3\\ c4<\ndrop 1", "Ended     U"),

@@ -39,6 +39,15 @@ test "the end of the input ends a sitting" with scenarios {
   })
 }
 
+test "parts can be fitted by name, in either case, and `exit` is `quit`" with scenarios {
+  scenarios.run(main, autostart: false, () => {
+    by_name = "play 6\nFLAP C1 L\npocket b2\nslide d2 left\nslide b3 r\n"
+    expect unbroken(by_name, "flap c4 up\nflap c4 left\ntrace 1\ntrace b2\nexit\nrun\n")
+      == "Write it like this: flap c2 right\n\n"
+        + unbroken("play 6\nc1< b2U d2/ b3\\\n", "c4<\ntrace 1\ntrace b2\nquit\n")
+  })
+}
+
 test "a whole sitting of mixed commands prints just what the model does" (seed: Int)
     with scenarios {
   set_time_limit(120s)

@@ -3,10 +3,11 @@ import file_details
 import io
 import random
 import server/scenarios { read_file, read_file_bytes, run_command, start_command, write_file }
+import ./campaign
 import ./main
 import ./random_turns { random_turn }
 import ./running { refused, sit, tell, unbroken, welcome_back, win, won }
-import ./sitting { Sitting }
+import ./sitting { Sitting, as_typed }
 
 // Coming back to a game.
 
@@ -60,6 +61,34 @@ test "each length of a surprise keeps its own work between sittings" with scenar
     expect sit(second)
       == welcome_back("You've sorted 1 of 15 batches, 1 at par.")
         + unbroken(first, "play 13\n{second}")
+  })
+}
+
+test "a best with no parts is kept between sittings" with scenarios {
+  scenarios.run(main.main, autostart: false, () => {
+    (first, second) = ("surprise 42 5\nrun\na1/\n", "hint\nbest\nquit\n")
+    expect sit(first) == sit(first, "")
+    expect sit(second)
+      == welcome_back("You've sorted 1 of 13 batches, 1 at par.")
+        + unbroken(first, "play 13\n{second}")
+    expect read_file("game.txt")
+      == "chutes save 1\nsurprise 42 5\nundo\nundo a1/\nwall\nbest\nat 13\nend\n"
+  })
+}
+
+test "bests from a file count toward the wedding, and so does one over par" with scenarios {
+  var text = "chutes save 1\n"
+  for number in 2..=12 {
+    text.add("batch {number}\nwall\nbest {as_typed(campaign.puzzles[number - 1].solution)}\n")
+  }
+
+  scenarios.run(main.main, autostart: false, () => {
+    write_file("game.txt", "{text}at 1\nend\n")
+    printed = sit("c1/ b2/ e3/\nrun\nquit\n")
+    expect printed.starts_with(welcome_back("You've sorted 11 of 12 batches, 11 at par."))
+    expect printed.ends_with(
+      "You've sorted 12 of 12 batches, 11 at par. The wedding is on!\n\n".repeat(2)
+    )
   })
 }
 
@@ -159,6 +188,10 @@ test "a bad file is refused, and left untouched" with scenarios {
     (
       concat(["chutes save 1\nbatch 2\nwall c1> d2\\\nbest c1< d2\\\nat 2\nend\n"]),
       "4: This design doesn't sort its batch.",
+    ),
+    (
+      concat(["chutes save 1\nsurprise 5\nwall\n\nsurprise 5 7\nwall\nat 14\nend\n"]),
+      "5: The first 7 envelopes of surprise 5 can't be sorted with its parts. Try another count.",
     ),
     (concat(["chutes save 1\nat 1\n", [0xff], "\nend\n"]), "3: Expected `end` by itself here."),
   )

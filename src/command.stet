@@ -1,6 +1,6 @@
 // Reads a line that the player typed.
 import ./parts { Cell, Design, Kind, Part, Side, parse_cell, parse_fitting }
-import ./surprise { Request }
+import ./surprise_request { Request }
 
 pub type Command =
   | fit(Design)
@@ -92,10 +92,10 @@ fn one_number(words: [Str]) -> Int? {
 }
 
 fn named_surprise(words: [Str]) -> Request {
-  surprise.parse_request(words) catch mistake {
+  surprise_request.parse(words) catch mistake {
     fail match mistake {
       :malformed => usage("surprise 42")
-      :out_of_range => NotUnderstood { advice: surprise.count_range }
+      :out_of_range => NotUnderstood { advice: surprise_request.count_range }
     }
   }
 }

@@ -9,8 +9,9 @@ import ./outcome
 import ./parts { Cell }
 import ./picture
 import ./report
-import ./surprise { Request }
+import ./surprise
 import ./tracing
+import ./surprise_request { Request }
 
 pub type Game { pub readonly boards: List<Board>, pub readonly current: Size = 0 }
   claim @current < @boards.size
@@ -217,7 +218,7 @@ fn Game.find_surprise(self, request: Request) -> Size? {
 }
 
 fn Game.has_dealt(self, seed: Int) -> Bool {
-  for count in surprise.least_size..=surprise.full_size {
+  for count in surprise_request.least_size..=surprise_request.full_size {
     if @find_surprise(Request { seed, count }) is not none { return true }
   }
 

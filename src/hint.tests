@@ -1,7 +1,7 @@
 import random { Rng }
 import ./game { Game }
 import ./playing { enter, game_after, reply }
-import ./surprise { Count }
+import ./surprise_request { Count }
 
 // Fits some of the solution, and then parts at random, often until the supply has run out.
 fn Game.muddle(edit self, edit rng: Rng) {

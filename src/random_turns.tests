@@ -5,7 +5,8 @@ import ./expected { name }
 import ./parts { Cell, Design, Part }
 import ./puzzle { Puzzle }
 import ./sitting { Desk, Sitting, as_typed }
-import ./surprise { Count, Request }
+import ./surprise
+import ./surprise_request { Count, Request }
 
 // These seeds have a par of 5, so they're quick to deal as the tests are built.
 const surprises = [2, 3, 5].map(seed => (seed, surprise.invent(seed)))

@@ -6,7 +6,8 @@ import ./game { Game, explain }
 import ./outcome
 import ./parts { Design }
 import ./puzzle { Puzzle }
-import ./surprise { Request }
+import ./surprise
+import ./surprise_request { Request }
 
 pub data Fault { line_number: Int, reason: Text }
 
@@ -56,10 +57,10 @@ fn Line.one_number(self) -> Int {
 }
 
 fn Line.request(self) -> Request {
-  surprise.parse_request(@words.map(word => word[..])) catch mistake {
+  surprise_request.parse(@words.map(word => word[..])) catch mistake {
     fail @fault(match mistake {
       :malformed => "`surprise` takes one or two whole numbers."
-      :out_of_range => surprise.count_range
+      :out_of_range => surprise_request.count_range
     })
   }
 }

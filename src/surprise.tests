@@ -2,6 +2,7 @@ import ./exhaustive { can_sort, expect_par }
 import ./game { Game }
 import ./outcome
 import ./playing { enter, game_after, reply }
+import ./surprise_request { Count }
 
 test "seeds deal varied batches that can be sorted" {
   set_time_limit(120s)

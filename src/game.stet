@@ -108,7 +108,7 @@ pub fn Game.respond(edit self, order: Command) -> Text {
       if (old self).find_surprise(named) is none and surprise.deal(named) is none {
         identical(self, old self)
       } else {
-        @boards[@current].puzzle.title == named.title()
+        @boards[@current].puzzle.request == named
       }
     }
     else => @current == old @current
@@ -130,7 +130,8 @@ pub fn Game.respond(edit self, order: Command) -> Text {
 
   // No batch is listed twice.
   claim every board in @boards[old @boards.size..] {
-    every before in old @boards { before.puzzle.title != board.puzzle.title }
+    board.puzzle.request is not none
+      and every before in old @boards { before.puzzle.request != board.puzzle.request }
   }
 
   // A run that sorts the batch always counts.
@@ -213,16 +214,11 @@ fn Game.play(edit self, number: Int) -> Text {
 }
 
 fn Game.find_surprise(self, request: Request) -> Size? {
-  title = request.title()
-  @boards.find_where(board => board.puzzle.title == title)
+  @boards.find_where(board => board.puzzle.request == request)
 }
 
 fn Game.has_dealt(self, seed: Int) -> Bool {
-  for count in surprise_request.least_size..=surprise_request.full_size {
-    if @find_surprise(Request { seed, count }) is not none { return true }
-  }
-
-  false
+  @boards.any(board => board.puzzle.request?.seed == seed)
 }
 
 // It counts on from a seed that's taken, since drawing again could go on for ever.

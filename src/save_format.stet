@@ -22,8 +22,8 @@ fn is_untouched(board: Board) -> Bool {
 pub fn encode(game: Game) -> Text {
   var text = "chutes save 1\n"
   for at, board in game.boards {
-    match board.puzzle.seed {
-      some(seed) => text.add(Request { seed, count: board.puzzle.batch.size }.line() + "\n")
+    match board.puzzle.request {
+      some(request) => text.add(request.line() + "\n")
       none if is_untouched(board) => continue
       none => text.add("batch {at + 1}\n")
     }
@@ -145,9 +145,8 @@ fn read_surprises(edit lines: Lines) -> List<Board> {
   var boards = List<Board>()
   while lines.next_if("surprise") is some(line) {
     request = line.request()
-    title = request.title()
-    if boards.any(board => board.puzzle.title == title) {
-      fail line.fault("{title} is given twice.")
+    if boards.any(board => board.puzzle.request == request) {
+      fail line.fault("{request.title()} is given twice.")
     }
 
     puzzle = surprise.deal(request) else fail line.fault(request.cannot_be_sorted())

@@ -213,7 +213,7 @@ pub fn Sitting.as_saved(self) -> Text {
   for at, desk in @desks {
     if at < 12 and desk == Desk { puzzle: desk.puzzle } { continue }
     count = desk.puzzle.batch.size
-    lines.push(match desk.puzzle.seed {
+    lines.push(match desk.puzzle.request?.seed {
       none => "batch {at + 1}"
       some(seed) if count == 16 => "surprise {seed}"
       some(seed) => "surprise {seed} {count}"

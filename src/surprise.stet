@@ -77,7 +77,7 @@ pub fn deal(request: Request) -> Puzzle? {
   claim if result is some(dealt) {
     dealt.batch == Batch { ..invent(request.seed).batch, size: request.count }
       and dealt.title == request.title()
-      and dealt.seed == request.seed
+      and dealt.request == request
   }
 
   full = invent(request.seed)
@@ -87,7 +87,9 @@ pub fn deal(request: Request) -> Puzzle? {
 }
 
 fn puzzle_for(request: Request, take batch: Batch, take solution: Design) -> Puzzle {
+  proved require batch.size == request.count
+
   story = "More guests! `{request.line()}` deals this batch again."
-  Puzzle.checked(request.title(), story, batch, solution, request.seed)
+  Puzzle.checked(request.title(), story, batch, solution, request)
     else panic("the solver was wrong")
 }

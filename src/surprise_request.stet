@@ -12,13 +12,6 @@ pub fn Request.title(self) -> Text {
   if @count == full_size { "Surprise {@seed}" } else { "Surprise {@seed} ({@count} envelopes)" }
 }
 
-// The game finds a surprise by its title, so this is what keeps a seed's lengths apart.
-pub proof fn each_length_has_its_own_title(a: Request, b: Request) {
-  require a.seed == b.seed, a.count != b.count
-
-  claim a.title() != b.title()
-}
-
 // The command that deals it, which is also its heading in a save file.
 pub fn Request.line(self) -> Text {
   if @count == full_size { "surprise {@seed}" } else { "surprise {@seed} {@count}" }

@@ -14,6 +14,9 @@ pub type Kind = slide | flap | pocket
 // A flap's side is where it sends the next envelope.
 pub type Part = slide(Side) | flap(Side) | pocket
 
+// Don't reorder or add to these. A surprise draws its parts from here by position, so this list
+// decides what every seed deals, and so what old save files mean. test/run.sh pins that. The solver
+// tries them in this order too, which decides the design that a surprise's hints lead to.
 pub const all_parts: List<Part> = [
   :flap(:left),
   :flap(:right),

@@ -1,5 +1,7 @@
 // Makes up a puzzle from a seed. It builds a machine at random, and then addresses each envelope to
 // wherever that machine put it, so there's always a solution. The solver then finds the smallest.
+//
+// A save file names a surprise only by its request, so no change here may alter what a seed deals.
 import random { Rng }
 import ./batch { Batch, Supply, Town, Wall, used }
 import ./machine

@@ -4,12 +4,22 @@ import ./outcome
 import ./parts { Cell, Design, Kind }
 import ./puzzle { Puzzle }
 
-pub type Refusal =
-  | off_the_wall(Cell)
-  | too_many(Kind)
-  | empty_cell(Cell)
-  | nothing_to_undo
-  | no_such_envelope
+pub type Refusal = off_the_wall(Cell) | too_many(Kind) | empty_cell(Cell) | nothing_to_undo
+
+pub fn Refusal.explain(self, batch: Batch) -> Text {
+  match self {
+    :off_the_wall(cell) => {
+      corner = Cell { row: batch.wall.rows - 1, column: batch.wall.columns() - 1 }
+      "There's no {cell.name()}. This wall goes from a1 to {corner.name()}."
+    }
+    :too_many(kind) => match batch.supply.count(kind) {
+      0 => "This batch comes with no {kind}s."
+      count => "This batch comes with only {count.with_noun(kind.name)}."
+    }
+    :empty_cell(cell) => "There's no part at {cell.name()}."
+    :nothing_to_undo => "There's nothing to undo."
+  }
+}
 
 pub type Board {
   pub readonly puzzle: Puzzle,

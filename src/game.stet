@@ -1,7 +1,6 @@
 // A sitting: it carries out commands, and returns what to print.
 import unicode
-import ./batch { Batch }
-import ./board { Board, Refusal }
+import ./board { Board }
 import ./campaign
 import ./command { Command }
 import ./hint
@@ -141,7 +140,7 @@ pub fn Game.respond(edit self, order: Command) -> Text {
     }
   }
 
-  @carry_out(order) catch refusal { explain(refusal, @boards[@current].puzzle.batch) }
+  @carry_out(order) catch refusal { refusal.explain(@boards[@current].puzzle.batch) }
 }
 
 fn Game.carry_out(edit self, order: Command) -> Text {
@@ -167,22 +166,6 @@ fn Game.carry_out(edit self, order: Command) -> Text {
   }
 
   picture.workbench(board.puzzle, board.design)
-}
-
-pub fn explain(refusal: Refusal, batch: Batch) -> Text {
-  match refusal {
-    :off_the_wall(cell) => {
-      corner = Cell { row: batch.wall.rows - 1, column: batch.wall.columns() - 1 }
-      "There's no {cell.name()}. This wall goes from a1 to {corner.name()}."
-    }
-    :too_many(kind) => match batch.supply.count(kind) {
-      0 => "This batch comes with no {kind}s."
-      count => "This batch comes with only {count.with_noun(kind.name)}."
-    }
-    :empty_cell(cell) => "There's no part at {cell.name()}."
-    :no_such_envelope => "The envelopes go from 1 to {batch.size}."
-    :nothing_to_undo => "There's nothing to undo."
-  }
 }
 
 fn Game.run(edit self) -> Text {

@@ -2,7 +2,7 @@
 import ./batch { Batch }
 import ./board { Board, refusal }
 import ./campaign
-import ./game { Game, explain }
+import ./game { Game }
 import ./outcome
 import ./parts { Design }
 import ./puzzle { Puzzle }
@@ -73,7 +73,7 @@ fn Line.design(self, batch: Batch) -> Design {
     design[cell] = part
   }
 
-  if refusal(batch, design) is some(reason) { fail @fault(explain(reason, batch)) }
+  if refusal(batch, design) is some(reason) { fail @fault(reason.explain(batch)) }
   design
 }
 

@@ -27,9 +27,11 @@ fn conclusion(ending: Ending) -> Text {
   }
 }
 
+fn no_such_envelope(batch: Batch) -> Text { "The envelopes go from 1 to {batch.size}." }
+
 // Draws one envelope's path, with each flap on it as that envelope found it.
 pub fn follow(batch: Batch, design: Design, envelope: Int) -> Text {
-  if not 1 <= envelope <= batch.size { fail Refusal.no_such_envelope }
+  if not 1 <= envelope <= batch.size { return no_such_envelope(batch) }
   result = outcome.run(batch, design, batch.size)
   var found = copy design, notes = List<Note>()
   for passage in result.fall.passages.filter(each => each.envelope == envelope) {
@@ -78,7 +80,7 @@ pub fn watch(batch: Batch, design: Design, cell: Cell) -> Text {
 
 // Draws the wall as the first `count` envelopes leave it.
 pub fn pause_after(batch: Batch, design: Design, count: Int) -> Text {
-  if not 1 <= count <= batch.size { fail Refusal.no_such_envelope }
+  if not 1 <= count <= batch.size { return no_such_envelope(batch) }
   result = outcome.run(batch, design, count)
   var now = copy design
   for cell, part in design {

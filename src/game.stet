@@ -158,8 +158,10 @@ fn Game.carry_out(edit self, order: Command) -> Text {
     :drop(count) => return tracing.pause_after(board.puzzle.batch, board.design, count)
     :hint => return hint.choose(board).advice()
     :batches => return @scorecard()
-    :play(number) => return @play(number)
-    :next => return @play(@current + 2)
+    :play(number) if 1 <= number <= @boards.size => return @go_to(number - 1)
+    :next if @current + 1 < @boards.size => return @go_to(@current + 1)
+    :play(_) | :next =>
+      return "The batches go from 1 to {@boards.size}. `surprise` makes up another."
     :surprise(request) => return @deal(request else Request { seed: @unused_seed() })
     :help => return command.help
     :quit => return @standing()
@@ -187,12 +189,10 @@ fn Game.run(edit self) -> Text {
     """
 }
 
-fn Game.play(edit self, number: Int) -> Text {
-  if not 1 <= number <= @boards.size {
-    return "The batches go from 1 to {@boards.size}. `surprise` makes up another."
-  }
+fn Game.go_to(edit self, at: Size) -> Text {
+  proved require at < @boards.size
 
-  @current = number - 1
+  @current = at
   @introduction()
 }
 
@@ -213,10 +213,10 @@ fn Game.unused_seed(self) -> Int {
 
 // Goes to a surprise, which joins the end of the list if it's new.
 fn Game.deal(edit self, request: Request) -> Text {
-  if @find_surprise(request) is some(at) { return @play(at + 1) }
+  if @find_surprise(request) is some(at) { return @go_to(at) }
   puzzle = surprise.deal(request) else return request.cannot_be_sorted()
   @boards.push(Board(puzzle))
-  @play(@boards.size)
+  @go_to(@boards.size - 1)
 }
 
 fn Game.standing(self) -> Text {

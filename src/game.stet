@@ -5,7 +5,7 @@ import ./campaign
 import ./command { Command }
 import ./hint
 import ./outcome
-import ./parts { Cell }
+import ./parts { Cell, Design }
 import ./picture
 import ./report
 import ./surprise
@@ -41,8 +41,6 @@ fn Game.introduction(self) -> Text {
   picture.introduction(board.puzzle, board.design)
 }
 
-spec fn builds(order: Command) -> Bool { order is :fit(_) | :remove(_) | :clear | :undo | :best }
-
 spec fn is_refused(order: Command, board: Board) -> Bool {
   match order {
     :fit(fittings) => not board.can_fit(fittings)
@@ -53,6 +51,7 @@ spec fn is_refused(order: Command, board: Board) -> Bool {
 }
 
 spec fn is_built_as_told(order: Command, before: Board, after: Board) -> Bool {
+  if is_refused(order, before) { return identical(after, before) }
   match order {
     :fit(fittings) => every cell: Cell {
       after.design.get(cell) == (fittings.get(cell) else before.design.get(cell))
@@ -63,81 +62,64 @@ spec fn is_built_as_told(order: Command, before: Board, after: Board) -> Bool {
     :clear => after.design.is_empty()
     :undo => after.is_one_step_back_from(before)
     :best => after.design == (before.best else before.design)
-    else => after.design == before.design
+    :run => identical(after.design, before.design)
+    else => identical(after, before)
   }
 }
 
+spec fn has_best_as_good_as(board: Board, design: Design) -> Bool {
+  board.best is some(best) and best.size <= design.size
+}
+
 pub fn Game.respond(edit self, order: Command) -> Text {
-  // Each batch keeps its own work, and only `run` changes a best score, never for the worse.
+  spec before = (old @boards)[old @current]
+
+  // Every batch keeps its place and its puzzle, and the others keep their work too.
   claim @boards.size >= old @boards.size
-  claim every at, before in old @boards {
-    identical(@boards[at], before) or (at == old @current and (order is :run or builds(order)))
+  claim every at, board in old @boards {
+    identical(@boards[at].puzzle, board.puzzle)
+      and (at == old @current or identical(@boards[at], board))
   }
 
-  claim every at, before in old @boards {
-    if order is :run {
-      identical(@boards[at].design, before.design)
-    } else {
-      identical(@boards[at].best, before.best)
-    }
-  }
+  // A command makes just the change that it names to the wall, or none if it has to be refused.
+  claim is_built_as_told(order, before, @boards[old @current])
 
-  claim every at, before in old @boards {
-    if before.best is some(was) { @boards[at].best is some(best) and best.size <= was.size }
-  }
-
-  claim every board in @boards[old @boards.size..] {
-    board.design.is_empty() and board.best is none
-  }
-
-  // A command makes the change that it names to the wall, or none if it has to be refused.
-  claim every at, before in old @boards {
-    if at != old @current or is_refused(order, before) {
-      identical(@boards[at], before)
-    } else {
-      is_built_as_told(order, before, @boards[at]) and identical(@boards[at].puzzle, before.puzzle)
-    }
+  // Only `run` changes the best, never for the worse, and one that sorts the batch always counts.
+  claim order is :run or identical(@boards[old @current].best, before.best)
+  claim if before.best is some(best) { has_best_as_good_as(@boards[old @current], best) }
+  claim if order is :run and outcome.sorts(before.puzzle.batch, before.design) {
+    has_best_as_good_as(@boards[old @current], before.design)
   }
 
   // The player only goes to another batch by asking to, and then to the one that was asked for.
   claim match order {
     :play(number) => @current == if 1 <= number <= @boards.size { number - 1 } else { old @current }
     :next => @current == min(old @current + 1, @boards.size - 1)
-    :surprise(request) => if request is some(named) {
-      if (old self).find_surprise(named) is none and surprise.deal(named) is none {
-        identical(self, old self)
-      } else {
-        @boards[@current].puzzle.request == named
-      }
+    :surprise(none) => @current == old @boards.size
+    :surprise(some(named)) => if (old self).find_surprise(named) is none
+        and surprise.deal(named) is none {
+      identical(self, old self)
+    } else {
+      @boards[@current].puzzle.request == named
     }
     else => @current == old @current
   }
 
-  claim order is :surprise(_) or @boards.size == old @boards.size
-
-  // A surprise with no seed is always a new batch, which joins the end of the list.
-  claim if order is :surprise(none) {
-    @boards.size == old @boards.size + 1 and @current == old @boards.size
-  }
-
-  // A named surprise that joins the list is the one for that seed and count.
-  claim every board in @boards[old @boards.size..] {
-    if order is :surprise(some(named)) {
+  // Only `surprise` adds a batch: always if it has no seed, and otherwise just the one it names.
+  claim match order {
+    :surprise(none) => @boards.size == old @boards.size + 1
+    :surprise(some(named)) => every board in @boards[old @boards.size..] {
       surprise.deal(named) is some(dealt) and identical(board.puzzle, dealt)
     }
+    else => @boards.size == old @boards.size
   }
 
-  // No batch is listed twice.
+  // What's added is a surprise that wasn't listed yet, with no work done on it.
   claim every board in @boards[old @boards.size..] {
-    board.puzzle.request is not none
-      and every before in old @boards { before.puzzle.request != board.puzzle.request }
-  }
-
-  // A run that sorts the batch always counts.
-  claim every at, before in old @boards {
-    if at == old @current and order is :run and outcome.sorts(before.puzzle.batch, before.design) {
-      @boards[at].best is some(best) and best.size <= before.design.size
-    }
+    board.design.is_empty()
+      and board.best is none
+      and board.puzzle.request is not none
+      and every listed in old @boards { listed.puzzle.request != board.puzzle.request }
   }
 
   @carry_out(order) catch refusal { refusal.explain(@boards[@current].puzzle.batch) }

@@ -24,6 +24,11 @@ pub type SaveFile {
   known: List<u8> = [],  // the bytes that were last read or saved
 }
 
+pub type Contents =
+  | known    // what this game last read or saved
+  | empty    // nothing, so a save has nothing to overwrite
+  | foreign  // someone else's work
+
 fn is_same(named: io.Stat?, file: io.File) -> Bool {
   named is some(found) and found.is_same_file(file.stat())
 }
@@ -61,13 +66,16 @@ pub fn SaveFile.read(edit self) -> List<u8> {
   @known
 }
 
-// A file that's been emptied doesn't count, since it has nothing to lose.
-fn SaveFile.is_changed(self) -> Bool {
-  found = @locked.read_all(@known.size) catch io.Error { reason: :too_large, .. } { return true }
-  not found.is_empty() and found != @known
+fn SaveFile.contents(self) -> Contents {
+  found = @locked.read_all(@known.size) catch io.Error { reason: :too_large, .. } {
+    return :foreign
+  }
+
+  if found == @known { :known } else if found.is_empty() { :empty } else { :foreign }
 }
 
-// Afterward, the locked file is the one at the path, and is empty or holds the known bytes.
+// Locks whichever file is at the path now, and makes one if it's missing. Fails if another game has
+// it, or it holds someone else's work.
 fn SaveFile.reclaim(edit self) {
   if not is_same(io.stat(@path), @locked) {
     // It was moved or removed, so another game could have started in its place.
@@ -76,13 +84,13 @@ fn SaveFile.reclaim(edit self) {
     @locked = found
   }
 
-  if @is_changed() { fail Clash.changed }
+  if @contents() is :foreign { fail Clash.changed }
 }
 
-// Returns false if the file is missing or empty, and fails as a save would if it's someone else's.
-pub fn SaveFile.is_intact(edit self) -> Bool {
+// A file that had gone missing is made again, and so is found empty.
+pub fn SaveFile.reclaim_and_look(edit self) -> Contents {
   @reclaim()
-  @locked.read_all() == @known
+  @contents()
 }
 
 // If anything happens to the file during the save, this starts again, to find out what.
@@ -94,7 +102,7 @@ pub fn SaveFile.write(edit self, text: Str) {
 
     // The name is looked up last, since that takes no longer for a long game.
     saved = replace_if(target, text, (folder, name) => {
-      not @is_changed() and folder.stat(name) == before
+      @contents() is not :foreign and folder.stat(name) == before
     })
 
     @locked = saved else continue

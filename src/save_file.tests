@@ -121,7 +121,7 @@ test "if a symbolic link is removed, the game is saved again under its name" {
   var file = SaveFile.open("link")
   file.write("one")
   io.remove("link")
-  expect not file.is_intact()
+  expect file.reclaim_and_look() == :empty
   file.write("two")
   expect io.read_text("link") == "two" and io.read_text("game") == "one"
 }

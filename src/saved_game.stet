@@ -35,18 +35,19 @@ pub fn SavedGame.respond(edit self, order: Command) -> Text {
   }
 
   claim if succeeds and order is :quit {
-    last SaveFile.is_intact returned true
+    last SaveFile.reclaim_and_look returned :known
       or (last SaveFile.write(_, written) returned _ and written == @kept)
   }
 
   // There's no save unless the game has changed, or `quit` has found it gone from the file.
   claim if encode(@game) == old @kept {
-    SaveFile.write never called or (order is :quit and last SaveFile.is_intact returned false)
+    SaveFile.write never called
+      or (order is :quit and last SaveFile.reclaim_and_look returned found and found != :known)
   }
 
   reply = @game.respond(order)
   text = encode(@game)
-  if text != @kept or (order is :quit and not @file.is_intact()) {
+  if text != @kept or (order is :quit and @file.reclaim_and_look() != :known) {
     @file.write(text)
     @kept = text
   }

@@ -16,32 +16,21 @@ part of save_file
 pub fn SaveFile.write(edit self, text: Str) {
   loop {
     @reclaim()
-    before = @locked.stat()
-    target = file_details.resolve_link(@path)
-
-    // The name is looked up last, since that takes no longer for a long game.
-    saved = replace_if(target, text, (folder, name) => {
-      @contents() is not :foreign and folder.stat(name) == before
-    })
-
-    @locked = saved else continue
+    @locked = @try_to_replace(text) else continue
     @known = copy text.bytes
     return
   }
 }
 
-// Replaces `target` if `is_expected` accepts the file that's there, and returns the new one,
-// locked.
-fn replace_if(
-  target: Path,
-  text: Str,
-  is_expected: fn(io.Folder, Str) -> Bool fails io.Error,
-) -> io.File? {
+// Returns the new file, locked, or none if the old one was disturbed.
+fn SaveFile.try_to_replace(self, text: Str) -> io.File? {
+  original_stat = @locked.stat()
+  target = file_details.resolve_link(@path)
   file_details.with_parent(target, (folder, name) => {
     draft = Draft.start(target, folder, name)
     is_saved = {
       draft.fill(text)
-      draft.take_name(candidate => is_expected(folder, candidate))
+      Replacement { draft, original: self, original_stat }.carry_out()
     } catch e {
       draft.discard()
       fail e
@@ -51,6 +40,51 @@ fn replace_if(
     draft.discard()
     none
   })
+}
+
+// A filled draft, and the only file that it may replace.
+type Replacement { draft: read Draft, original: read SaveFile, original_stat: io.Stat }
+
+// Returns whether the draft took the original's place.
+fn Replacement.carry_out(self) -> Bool { @by_swap() else @by_rename() }
+
+// Returns none where files can't be swapped.
+fn Replacement.by_swap(self) -> Bool? {
+  aside = try @draft.own_name()
+  if not @is_original_at(@draft.name) { return false }
+  match @draft.swap(aside) {
+    :done => @keep_or_swap_back(aside)
+    :failed(:missing) => false
+    :failed(reason) => fail @draft.file.error(reason)
+    :unsupported => none
+  }
+}
+
+// Removes the file that a swap has put `aside` if it's the original, and otherwise puts it back.
+fn Replacement.keep_or_swap_back(self, aside: Str) -> Bool {
+  // The look comes last, so that it sees a write that was under way during the swap.
+  is_saved = {
+    io.sync_parent(@draft.target)
+    @is_original_at(aside)
+  } catch e {
+    @draft.swap_back(aside)
+    fail e
+  }
+
+  if is_saved { @draft.folder.remove(aside, durable: false) } else { @draft.swap_back(aside) }
+  is_saved
+}
+
+fn Replacement.by_rename(self) -> Bool {
+  if not @is_original_at(@draft.name) { return false }
+  @draft.rename()
+  true
+}
+
+// The look of steps 4 and 5. Nothing belongs between it and a swap or a rename that follows it.
+fn Replacement.is_original_at(self, name: Str) -> Bool {
+  // The name is looked up last, since that takes no longer for a long game.
+  @original.contents() is not :foreign and @draft.folder.stat(name) == @original_stat
 }
 
 // A file beside `target`, which is `name` in `folder`, that's to take its place.
@@ -74,23 +108,6 @@ fn Draft.fill(self, text: Str) {
   @file.sync()
 }
 
-// Nothing belongs between a look and the swap or the rename that follows it.
-fn Draft.take_name(self, is_expected: fn(Str) -> Bool fails io.Error) -> Bool {
-  if @own_name() is some(aside) {
-    if not is_expected(@name) { return false }
-    match @swap(aside) {
-      :done => return @settle(aside, is_expected)
-      :failed(:missing) => return false
-      :failed(reason) => fail @file.error(reason)
-      :unsupported => {}
-    }
-  }
-
-  if not is_expected(@name) { return false }
-  @publish()
-  true
-}
-
 // It's none if the system can't say.
 fn Draft.own_name(self) -> Text? {
   :ok(path) = FileInfo.real_path_of(@file.handle) else return none
@@ -102,21 +119,6 @@ fn Draft.swap(self, aside: Str) -> FileControl.swap_in {
   FileControl.swap_in(@folder.handle, from, @folder.handle, to)
 }
 
-// Removes the file that a swap has put `aside`, or else puts it back.
-fn Draft.settle(self, aside: Str, is_expected: fn(Str) -> Bool fails io.Error) -> Bool {
-  // The look comes last, so that it sees a write that was under way during the swap.
-  is_saved = {
-    io.sync_parent(@target)
-    is_expected(aside)
-  } catch e {
-    @swap_back(aside)
-    fail e
-  }
-
-  if is_saved { @folder.remove(aside, durable: false) } else { @swap_back(aside) }
-  is_saved
-}
-
 fn Draft.swap_back(self, aside: Str) {
   // Whatever has taken the draft's place since is newer still.
   if not is_same(@folder.stat(@name), @file) { return }
@@ -124,7 +126,7 @@ fn Draft.swap_back(self, aside: Str) {
   io.sync_parent(@target)
 }
 
-fn Draft.publish(self) {
+fn Draft.rename(self) {
   match Disk.publish(@file.handle, even_if_canceled: true, stays_open: true) {
     :done => io.sync_parent(@target)
     :failed(reason) => fail @file.error(reason)

@@ -127,13 +127,20 @@ test "if a symbolic link is removed, the game is saved again under its name" {
 }
 
 test "a swap isn't undone over a file that came after it" {
-  io.save("game", "one")
-  saved = replace_if("game", "two", (_, name) => {
-    if name == "game" { return true }
+  original = holding("one")
+  original_stat = original.locked.stat()
+  is_saved = file_details.with_parent("game", (folder, name) => {
+    draft = Draft.start("game", folder, name)
+    draft.fill("two")
+    aside = draft.own_name() else panic("a draft with no name")
+    expect draft.swap(aside) is :done
+
+    // The original is edited, which calls for a swap back, but a newer file then moves in.
+    original.locked.add(" more")
     io.save("other", "newest")
     io.rename("other", "game")
-    false
+    Replacement { draft, original, original_stat }.keep_or_swap_back(aside)
   })
 
-  expect saved is none and io.read_text("game") == "newest"
+  expect not is_saved and io.read_text("game") == "newest"
 }

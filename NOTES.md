@@ -88,6 +88,7 @@ FILE is the file that `--save` names.
 - A new game is saved at once, and going to another batch is a change. Opening a saved game doesn't
   write FILE, however it's laid out. A line that changes nothing doesn't even look at FILE, apart from
   `quit`, which only writes it if it's missing or empty.
+- A save leaves out each numbered batch that has no parts, undo steps or best.
 - A game that's killed may leave a hidden draft beside FILE. The next game to open FILE removes it.
 - FILE is in use by any path that leads to it. If it's a symbolic link, the game is saved where that
   leads, and if the link is removed, the game is saved again under the link's name.
@@ -95,6 +96,6 @@ FILE is the file that `--save` names.
   another game may use.
 - While a game is in the middle of a save, even a suspended one, FILE is in use though it's been
   removed. A game that's refused then may leave an empty FILE, which the first one saves over.
-- FILE only counts as changed if its bytes aren't those that the game last read or saved. But another
-  file with anything in it that takes FILE's place fails a save even if it has the same bytes. An empty
-  one is saved over, unless another game has it.
+- FILE is only "changed by another program" if its bytes aren't those that the game last read or
+  saved. But "another file has taken its place" even if that has the same bytes. An empty one is saved
+  over, unless another game has it.
